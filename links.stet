@@ -1,0 +1,92 @@
+// Follows the requests to one device: when each is sent, and whether it took.
+
+import ./devices { Device, Value }
+
+// How the latest request is going. With `idle` there's none to speak of: nothing was asked yet, or
+// somebody else has changed the device since it was confirmed, or its failure was dismissed.
+pub type Status = idle | pending | confirmed | failed
+
+pub type Stage = waiting | confirmed | failed | closed
+
+// A request that has been sent.
+pub data Request { value: Value, stage: Stage, sent_at: Duration, deadline: Duration }
+
+pub type Link {
+  pub readonly device: Device,
+  pub readonly reported: Value? = none,
+  // The newest value that the user chose, while it waits for its turn to be sent.
+  pub readonly queued: Value? = none,
+  pub readonly sent: Request? = none,
+}
+
+pub fn Link.new(take device: Device) -> Link { Link { device } }
+
+pub fn Link.status(self) -> Status {
+  if @queued is not none { return :pending }
+  request = @sent else return :idle
+  match request.stage {
+    :waiting => :pending
+    :confirmed => :confirmed
+    :failed => :failed
+    :closed => :idle
+  }
+}
+
+// The value to draw for this device. A confirmed request stays where the user put it, so that a
+// device's rounding doesn't make the control twitch.
+pub fn Link.shown(self) -> Value? {
+  if @queued is not none { return @queued }
+  if @sent is some(request) and request.stage is :waiting | :confirmed { return request.value }
+  @reported
+}
+
+// When the passing of time will next change something.
+pub fn Link.wake_at(self) -> Duration? {
+  request = try @sent
+  if @queued is not none { return request.sent_at + @device.spacing }
+  if request.is_open() { request.deadline } else { none }
+}
+
+pub fn Link.request(edit self, value: Value) { @queued = value }
+
+// Returns the queued value if its turn has come. The caller has to send it.
+pub fn Link.send_due(edit self, now: Duration) -> Value? {
+  value = try @queued
+  if @sent is some(previous) and now < previous.sent_at + @device.spacing { return none }
+
+  // A device that's already there may have no change to report.
+  stage: Stage = if @is_at(value) { :confirmed } else { :waiting }
+  @sent = Request { value, stage, sent_at: now, deadline: now + @device.timeout }
+  @queued = none
+  value
+}
+
+// Stops waiting for whatever has run out of time.
+pub fn Link.expire(edit self, now: Duration) {
+  if @sent is some(request) and request.is_open() and now >= request.deadline {
+    @sent = Request { ..request, stage: :failed }
+  }
+}
+
+pub fn Link.report(edit self, value: Value, now: Duration) {
+  @expire(now)
+  @reported = value
+  edit request = @sent else return
+  if request.stage is :closed { return }
+  if @device.agrees(value, request.value) {
+    request.stage = :confirmed
+  } else if request.stage is :confirmed {
+    request.stage = :closed
+  }
+}
+
+pub fn Link.dismiss_failure(edit self) {
+  if edit @sent is some(request) and request.stage is :failed { request.stage = :closed }
+}
+
+// Whether the device's last report agrees with this value.
+pub fn Link.is_at(self, value: Value) -> Bool {
+  @reported is some(reported) and @device.agrees(reported, value)
+}
+
+pub fn Request.is_open(self) -> Bool { @stage is :waiting }

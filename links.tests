@@ -1,0 +1,98 @@
+fn lamp_at(value: Value, tolerance: Size = 0) -> Link {
+  var link = Link(Device { id: "lamp", tolerance })
+  link.report(value, 0s)
+  link
+}
+
+// Sends each value in turn, 200 ms apart.
+fn Link.send(edit self, values: [Value], from: Duration = 0s) {
+  for turn, value in values {
+    now = from + 200ms * turn
+    @expire(now)
+    @request(value)
+    expect @send_due(now) == value
+  }
+}
+
+fn Link.shows(self, value: Value, status: Status) -> Bool {
+  @shown() == value and @status() == status
+}
+
+test "a request is drawn at once, and confirmed by its report" {
+  var lamp = lamp_at(20)
+  expect lamp.shows(20, :idle)
+  lamp.send([80])
+  expect lamp.shows(80, :pending)
+  lamp.report(80, 1s)
+  expect lamp.shows(80, :confirmed) and lamp.wake_at() is none
+}
+
+test "commands are spaced out, and only the newest value waits" {
+  var lamp = lamp_at(20)
+  lamp.send([30])
+  lamp.request(40)
+  lamp.request(50)
+  expect lamp.wake_at() == 200ms
+  expect lamp.send_due(199ms) is none
+  expect lamp.send_due(200ms) == 50
+  expect lamp.send_due(400ms) is none
+}
+
+test "an unanswered request fails at its timeout, and a late answer still confirms it" {
+  var lamp = lamp_at(20)
+  lamp.send([80])
+  expect lamp.wake_at() == 3s
+  lamp.expire(2999ms)
+  expect lamp.shows(80, :pending)
+  lamp.expire(3s)
+  expect lamp.shows(20, :failed) and lamp.wake_at() is none
+  lamp.report(80, 9s)
+  expect lamp.shows(80, :confirmed)
+}
+
+test "a failure stays until it's dismissed, while the value follows the device" {
+  var lamp = lamp_at(20)
+  lamp.send([80])
+  lamp.report(35, 5s)
+  expect lamp.shows(35, :failed)
+  lamp.dismiss_failure()
+  expect lamp.shows(35, :idle)
+}
+
+test "a device that has never reported has no value to go back to" {
+  var lamp = Link(Device { id: "lamp" })
+  lamp.send([80])
+  lamp.expire(3s)
+  expect lamp.shown() is none and lamp.status() == :failed
+}
+
+test "a rounded answer confirms a request without moving the control" {
+  var lamp = lamp_at(20, tolerance: 2)
+  lamp.send([80])
+  lamp.report(each(78, 82), 1s)
+  expect lamp.shows(80, :confirmed)
+}
+
+test "an answer beyond the tolerance confirms nothing" {
+  var lamp = lamp_at(20, tolerance: 2)
+  lamp.send([80])
+  answer: Value = each(77, 83)
+  lamp.report(answer, 1s)
+  lamp.expire(4s)
+  expect lamp.shows(answer, :failed)
+}
+
+test "a request for the value that the device has is sent, and needs no answer" {
+  var lamp = lamp_at(20)
+  lamp.send([20])
+  expect lamp.shows(20, :confirmed)
+}
+
+test "an outside change just after a confirmation is shown at once" {
+  var lamp = lamp_at(20)
+  lamp.send([80])
+  lamp.report(80, 300ms)
+  change: Value = each(5, 20, 50, 100)
+  lamp.report(change, 400ms)
+  expect lamp.shows(change, :idle)
+}
