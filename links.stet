@@ -1,12 +1,15 @@
 // Follows the requests to one device: when each is sent, and whether it took.
 
 import ./devices { Device, Value }
+import ./trails { Cause, Trail }
 
 // How the latest request is going. With `idle` there's none to speak of: nothing was asked yet, or
 // somebody else has changed the device since it was confirmed, or its failure was dismissed.
 pub type Status = idle | pending | confirmed | failed
 
-pub type Stage = waiting | confirmed | failed | closed
+// A request is contested if somebody else moved the device while it waited. The control then
+// follows the device, but the command may be on its way still, so it hasn't failed yet.
+pub type Stage = waiting | contested | confirmed | failed | closed
 
 // A request that has been sent.
 pub data Request { value: Value, stage: Stage, sent_at: Duration, deadline: Duration }
@@ -17,15 +20,16 @@ pub type Link {
   // The newest value that the user chose, while it waits for its turn to be sent.
   pub readonly queued: Value? = none,
   pub readonly sent: Request? = none,
+  trail: Trail,
 }
 
-pub fn Link.new(take device: Device) -> Link { Link { device } }
+pub fn Link.new(take device: Device) -> Link { Link { device, trail: Trail() } }
 
 pub fn Link.status(self) -> Status {
   if @queued is not none { return :pending }
   request = @sent else return :idle
   match request.stage {
-    :waiting => :pending
+    :waiting | :contested => :pending
     :confirmed => :confirmed
     :failed => :failed
     :closed => :idle
@@ -55,29 +59,52 @@ pub fn Link.send_due(edit self, now: Duration) -> Value? {
   if @sent is some(previous) and now < previous.sent_at + @device.spacing { return none }
 
   // A device that's already there may have no change to report.
-  stage: Stage = if @is_at(value) { :confirmed } else { :waiting }
-  @sent = Request { value, stage, sent_at: now, deadline: now + @device.timeout }
+  stage: Stage = if @is_at(value) and @is_steady() { :confirmed } else { :waiting }
+  deadline = now + @device.timeout
+  @trail.add(value, @reported, deadline)
+  @sent = Request { value, stage, sent_at: now, deadline }
   @queued = none
   value
 }
 
 // Stops waiting for whatever has run out of time.
 pub fn Link.expire(edit self, now: Duration) {
+  @trail.expire(now)
   if @sent is some(request) and request.is_open() and now >= request.deadline {
-    @sent = Request { ..request, stage: :failed }
+    @sent = Request { ..request, stage: if @is_at(request.value) { :confirmed } else { :failed } }
   }
 }
 
 pub fn Link.report(edit self, value: Value, now: Duration) {
   @expire(now)
-  @reported = value
-  edit request = @sent else return
-  if request.stage is :closed { return }
-  if @device.agrees(value, request.value) {
-    request.stage = :confirmed
-  } else if request.stage is :confirmed {
-    request.stage = :closed
+  cause = @trail.explain(@device, value, @reported)
+  if @sent is some(request) {
+    stage = if @device.agrees(value, request.value) {
+      stage_on_target(request.stage, cause, @trail.may_leave(@device, value))
+    } else {
+      stage_off_target(request.stage, cause)
+    }
+
+    @sent = Request { ..request, stage }
   }
+
+  @reported = value
+}
+
+// A report of the requested value confirms it, unless it echoes an earlier command with others
+// still to come, as the first "on" of on, off, on does.
+table stage_on_target(stage: Stage, cause: Cause, may_leave: Bool) -> Stage {
+  :closed                | _     | _    => :closed
+  :waiting or :contested | :echo | true => :waiting
+  _                      | _     | _    => :confirmed
+}
+
+// A late echo puts a confirmed request back in doubt, since the device may really be there.
+table stage_off_target(stage: Stage, cause: Cause) -> Stage {
+  :waiting   | :outside => :contested
+  :confirmed | :outside => :closed
+  :confirmed | _        => :waiting
+  _          | _        => stage
 }
 
 pub fn Link.dismiss_failure(edit self) {
@@ -89,4 +116,10 @@ pub fn Link.is_at(self, value: Value) -> Bool {
   @reported is some(reported) and @device.agrees(reported, value)
 }
 
-pub fn Request.is_open(self) -> Bool { @stage is :waiting }
+// Whether the device is expected to stay where it last said it was.
+fn Link.is_steady(self) -> Bool {
+  if @sent is some(request) and request.stage is :confirmed { return true }
+  @reported is some(position) and not @trail.may_leave(@device, position)
+}
+
+pub fn Request.is_open(self) -> Bool { @stage is :waiting | :contested }

@@ -96,3 +96,87 @@ test "an outside change just after a confirmation is shown at once" {
   lamp.report(change, 400ms)
   expect lamp.shows(change, :idle)
 }
+
+// Reports each value in turn, 100 ms apart, and expects the request to stay pending and in place.
+fn Link.report_unmoved(edit self, values: [Value], from: Duration) {
+  before = @shown()
+  for turn, value in values {
+    @report(value, from + 100ms * turn)
+    expect @shown() == before and @status() == :pending
+  }
+}
+
+test "the old value and the echoes of earlier commands don't move the control" {
+  var lamp = lamp_at(20, tolerance: 1)
+  lamp.send([40, 60, 80])
+  lamp.report_unmoved([20, 39, 39, 61], from: 1s)
+  lamp.report(79, 2s)
+  expect lamp.shows(80, :confirmed)
+}
+
+test "on, off, on is only confirmed by the last echo" {
+  var switch = lamp_at(0)
+  switch.send([1, 0, 1])
+  switch.report_unmoved([1, 0], from: 1s)
+  switch.report(1, 1200ms)
+  expect switch.shows(1, :confirmed)
+
+  // Every echo is in, so this can only be the switch on the wall.
+  switch.report(0, 1300ms)
+  expect switch.shows(0, :idle)
+}
+
+test "on, off, on fails if the last command is lost" {
+  var switch = lamp_at(0)
+  switch.send([1, 0, 1])
+  switch.report_unmoved([1, 0], from: 1s)
+  switch.expire(3400ms)
+  expect switch.shows(0, :failed)
+}
+
+test "on, off, on with a single report is confirmed once no more can come" {
+  var switch = lamp_at(0)
+  switch.send([1, 0, 1])
+  switch.report_unmoved([1], from: 1s)
+  switch.expire(3400ms)
+  expect switch.shows(1, :confirmed)
+}
+
+test "a request for the old value waits if another command is on its way" {
+  var switch = lamp_at(0)
+  switch.send([1, 0])
+  switch.report_unmoved([0, 1], from: 1s)
+  switch.report(0, 2s)
+  expect switch.shows(0, :confirmed)
+}
+
+test "an echo that comes after the confirmation is only believed if it's the last word" {
+  var lamp = lamp_at(20)
+  lamp.send([40, 80])
+  lamp.report(80, 1s)
+  expect lamp.shows(80, :confirmed)
+  lamp.report_unmoved([40], from: 1100ms)
+  is_corrected = each(true, false)
+  if is_corrected { lamp.report(80, 2s) }
+  lamp.expire(4s)
+  expect if is_corrected { lamp.shows(80, :confirmed) } else { lamp.shows(40, :failed) }
+}
+
+test "a command that was never echoed stops explaining reports" {
+  var lamp = lamp_at(20)
+  lamp.send([40, 80])
+  lamp.report(80, 1s)
+  lamp.report(40, 3200ms)
+  expect lamp.shows(40, :idle)
+}
+
+test "an outside change during a request is shown at once, and the request gets its full time" {
+  var lamp = lamp_at(20)
+  lamp.send([80])
+  lamp.report(5, 1s)
+  expect lamp.shows(5, :pending)
+  arrives = each(true, false)
+  if arrives { lamp.report(80, 2s) }
+  lamp.expire(3s)
+  expect if arrives { lamp.shows(80, :confirmed) } else { lamp.shows(5, :failed) }
+}
