@@ -1,8 +1,11 @@
 // What a caller tells the package about each device.
 
+pub const min_value = -(1 << 31)
+pub const max_value = (1 << 31) - 1
+
 // A position of a control, in whole units of the caller's choice, such as percent or tenths of a
 // degree. It has 32 bits, so that every host language holds it exactly.
-pub type Value = Int where -(1 << 31) <= it < 1 << 31
+pub type Value = Int where min_value <= it <= max_value
 
 // One device, and how it behaves.
 pub data Device {
@@ -10,10 +13,13 @@ pub data Device {
   id: Text,
   // The least time between two commands.
   spacing: Duration = 200ms,
-  // How long it may take to answer a command.
+  // How long it may take to answer a command, or to report the next step of a fade.
   timeout: Duration = 3s,
   // How far from a requested value it may end up, because it rounds.
   tolerance: Size = 0,
+  // Set this if steps of a fade can follow the report of its end, as with lamps that announce their
+  // target first. An outside change to such a value is then only shown after the timeout.
+  reports_out_of_order: Bool = false,
 }
 
 // Whether the device could report this value after obeying that request.

@@ -1,6 +1,6 @@
 // Follows the requests to one device: when each is sent, and whether it took.
 
-import ./devices { Device, Value }
+import ./devices { Device, Value, distance }
 import ./trails { Cause, Trail }
 
 // How the latest request is going. With `idle` there's none to speak of: nothing was asked yet, or
@@ -12,7 +12,14 @@ pub type Status = idle | pending | confirmed | failed
 pub type Stage = waiting | contested | confirmed | failed | closed
 
 // A request that has been sent.
-pub data Request { value: Value, stage: Stage, sent_at: Duration, deadline: Duration }
+pub data Request {
+  value: Value,
+  stage: Stage,
+  sent_at: Duration,
+  deadline: Duration,
+  // The report that the next one has to improve on, to count as progress.
+  nearest: Value?,
+}
 
 pub type Link {
   pub readonly device: Device,
@@ -62,7 +69,7 @@ pub fn Link.send_due(edit self, now: Duration) -> Value? {
   stage: Stage = if @is_at(value) and @is_steady() { :confirmed } else { :waiting }
   deadline = now + @device.timeout
   @trail.add(value, @reported, deadline)
-  @sent = Request { value, stage, sent_at: now, deadline }
+  @sent = Request { value, stage, sent_at: now, deadline, nearest: @reported }
   @queued = none
   value
 }
@@ -77,15 +84,18 @@ pub fn Link.expire(edit self, now: Duration) {
 
 pub fn Link.report(edit self, value: Value, now: Duration) {
   @expire(now)
-  cause = @trail.explain(@device, value, @reported)
-  if @sent is some(request) {
-    stage = if @device.agrees(value, request.value) {
+  cause = @trail.explain(@device, value, @reported, now)
+  if edit @sent is some(request) {
+    request.stage = if @device.agrees(value, request.value) {
       stage_on_target(request.stage, cause, @trail.may_leave(@device, value))
     } else {
       stage_off_target(request.stage, cause)
     }
 
-    @sent = Request { ..request, stage }
+    if now < request.deadline {
+      request.note_progress(@device, value, cause, now)
+      @trail.extend_latest(request.deadline)
+    }
   }
 
   @reported = value
@@ -123,3 +133,19 @@ fn Link.is_steady(self) -> Bool {
 }
 
 pub fn Request.is_open(self) -> Bool { @stage is :waiting | :contested }
+
+// Gives a fade more time for as long as it keeps getting nearer.
+fn Request.note_progress(edit self, device: Device, position: Value, cause: Cause, now: Duration) {
+  // At first the device may be heading elsewhere, on an earlier command. Later it has to beat its
+  // best, or one that wobbles would keep the request pending forever.
+  is_early = now < @sent_at + device.timeout
+  is_nearer = @nearest is some(nearest) and distance(position, @value) < distance(nearest, @value)
+  is_step = match cause {
+    :ramp => is_nearer or is_early
+    :echo => is_nearer and not device.agrees(position, @value)
+    :outside => false
+  }
+
+  if is_step { @deadline = now + device.timeout }
+  if is_nearer or is_early { @nearest = position }
+}

@@ -180,3 +180,84 @@ test "an outside change during a request is shown at once, and the request gets 
   lamp.expire(3s)
   expect if arrives { lamp.shows(80, :confirmed) } else { lamp.shows(5, :failed) }
 }
+
+test "a fade doesn't move the control, even if its steps are out of order" {
+  var lamp = lamp_at(20)
+  lamp.send([80])
+  lamp.report_unmoved([35, 65, 50], from: 1s)
+  lamp.report(80, 2s)
+  expect lamp.shows(80, :confirmed)
+}
+
+test "a fade may take longer than the timeout" {
+  var blind = lamp_at(0)
+  blind.send([100])
+  for step in 1..10 { blind.report_unmoved([step * 10], from: 2s * step) }
+  blind.report(100, 20s)
+  expect blind.shows(100, :confirmed)
+}
+
+test "a fade that stalls fails one timeout after its last step" {
+  var blind = lamp_at(0)
+  blind.send([100])
+  blind.report_unmoved([40], from: 2s)
+  blind.report_unmoved([40], from: 4s)
+  expect blind.wake_at() == 5s
+  blind.expire(5s)
+  expect blind.shows(40, :failed)
+}
+
+test "a device that wobbles doesn't keep a request pending" {
+  var lamp = lamp_at(20)
+  lamp.send([80])
+  for second in 1..=6 {
+    lamp.report(if second % 2 == 0 { 50 } else { 40 }, 1s * second)
+  }
+
+  expect lamp.shows(50, :failed)
+}
+
+test "a slow fade can be turned around" {
+  var blind = lamp_at(0)
+  blind.send([100])
+  for step in 1..=5 { blind.report_unmoved([step * 10], from: 1s * step) }
+  blind.send([0], from: 5500ms)
+  positions: List<Value> = [60, 70, 60, 50, 40, 30, 20, 10]
+  for step, position in positions { blind.report_unmoved([position], from: 6s + 1s * step) }
+  blind.report(0, 14s)
+  expect blind.shows(0, :confirmed)
+}
+
+test "a fade that passes the requested value on an earlier command doesn't move the control" {
+  var lamp = lamp_at(0)
+  lamp.send([100, 50])
+  lamp.report(50, 1s)
+  lamp.report_unmoved([75, 100, 75], from: 1100ms)
+  lamp.report(50, 2s)
+  expect lamp.shows(50, :confirmed)
+}
+
+test "the rest of somebody else's fade doesn't undo a new request" {
+  var lamp = lamp_at(20)
+  lamp.report(40, 10s)
+  lamp.send([10], from: 10100ms)
+  lamp.report_unmoved([50, 60, 30], from: 10200ms)
+  lamp.report(10, 11s)
+  expect lamp.shows(10, :confirmed)
+}
+
+test "a device's first report may be from before the request" {
+  var lamp = Link(Device { id: "lamp" })
+  lamp.send([80])
+  lamp.report_unmoved([each(0, 100)], from: 1s)
+}
+
+test "a lamp may announce its target, and then fade to it" {
+  var lamp = Link(Device { id: "lamp", reports_out_of_order: true })
+  lamp.report(20, 0s)
+  lamp.send([80])
+  lamp.report(80, 100ms)
+  for step in 1..=5 { lamp.report_unmoved([20 + step * 10], from: 1s * step) }
+  lamp.report(80, 6s)
+  expect lamp.shows(80, :confirmed)
+}

@@ -3,28 +3,52 @@
 // Reports carry no command identifiers, so a report is put down to the oldest unanswered command
 // that could have caused it. That never assumes that the device is further along than it is.
 
-import ./devices { Device, Value }
+import ./devices { Device, Value, max_value, min_value }
 
-// An echo repeats a command, or what the device said before.
-pub type Cause = echo | outside
+// An echo repeats a command, or what the device said before. A ramp is a value on the way to one.
+pub type Cause = echo | ramp | outside
 
 // A command is skipped if a later one is answered first. Its echo may still turn up.
 type Fate = unanswered | answered | skipped
 
-// Until a command is answered, the device may still report the value that it started from.
-type Entry { value: Value, start: Value?, fate: Fate, expires_at: Duration }
+// The values that a device may pass through, and until when.
+type Stretch { low: Value, high: Value, expires_at: Duration }
 
-// The entries are in the order that their commands were sent.
-pub type Trail { entries: List<Entry> = [] }
+type Entry { value: Value, fate: Fate, stretch: Stretch }
+
+pub type Trail {
+  // These are in the order that their commands were sent.
+  entries: List<Entry> = [],
+  // Where a recent outside change may be heading, since it could be one step of a fade.
+  drift: Stretch? = none,
+}
 
 pub fn Trail.new() -> Trail { Trail {} }
 
-// Records a command that's being sent.
+// Records a command that's being sent to a device that was last reported at `start`.
 pub fn Trail.add(edit self, value: Value, start: Value?, expires_at: Duration) {
-  @entries.push(Entry { value, start, fate: :unanswered, expires_at })
+  // The device goes on obeying the previous command until this one reaches it.
+  @extend_latest(expires_at)
+
+  // A device that has never reported could be anywhere.
+  var stretch = Stretch { low: start else min_value, high: start else max_value, expires_at }
+  stretch.include(value)
+  if @drift is some(drift) {
+    stretch.include(drift.low)
+    stretch.include(drift.high)
+  }
+
+  @entries.push(Entry { value, fate: :unanswered, stretch })
 }
 
-pub fn Trail.expire(edit self, now: Duration) { @entries.retain(entry => now < entry.expires_at) }
+pub fn Trail.extend_latest(edit self, expires_at: Duration) {
+  if not @entries.is_empty() { @entries[@entries.size - 1].stretch.expires_at = expires_at }
+}
+
+pub fn Trail.expire(edit self, now: Duration) {
+  @entries.retain(entry => now < entry.stretch.expires_at)
+  if @drift is some(drift) and now >= drift.expires_at { @drift = none }
+}
 
 // Whether an unanswered command may still take the device away from this position.
 pub fn Trail.may_leave(self, device: Device, position: Value) -> Bool {
@@ -32,18 +56,43 @@ pub fn Trail.may_leave(self, device: Device, position: Value) -> Bool {
 }
 
 // Says what caused a report, and crosses off the commands that it answers.
-pub fn Trail.explain(edit self, device: Device, value: Value, previous: Value?) -> Cause {
-  oldest = @entries.find_where(entry => {
-    entry.fate is :unanswered and (device.agrees(value, entry.value) or entry.start == value)
-  })
-
-  if oldest is some(index) and device.agrees(value, @entries[index].value) {
+pub fn Trail.explain(
+  edit self,
+  device: Device,
+  value: Value,
+  previous: Value?,
+  now: Duration,
+) -> Cause {
+  oldest = @entries.find_where(entry => entry.fate is :unanswered and entry.may_pass(device, value))
+  cause: Cause = if oldest is some(index) and device.agrees(value, @entries[index].value) {
     @answer(device, index, value)
-    return :echo
+    :echo
+  } else if previous == value or @is_late_echo(device, value) {
+    :echo
+  } else if @entries.any(entry => entry.may_pass(device, value)) {
+    :ramp
+  } else {
+    :outside
   }
 
-  is_repeat = previous == value or @entries.any(entry => device.agrees(value, entry.value))
-  if is_repeat or oldest is not none { :echo } else { :outside }
+  if cause is :outside and previous is some(start) {
+    @drift = Stretch {
+      low: if value < start { min_value } else { value },
+      high: if value > start { max_value } else { value },
+      expires_at: now + device.timeout,
+    }
+  }
+
+  // A command that hasn't arrived yet may find the device here.
+  for edit entry in @entries {
+    if entry.fate is :unanswered { entry.stretch.include(value) }
+  }
+
+  cause
+}
+
+fn Trail.is_late_echo(self, device: Device, value: Value) -> Bool {
+  @entries.any(entry => entry.fate is not :unanswered and device.agrees(value, entry.value))
 }
 
 fn Trail.answer(edit self, device: Device, index: Size, value: Value) {
@@ -60,5 +109,18 @@ fn Trail.answer(edit self, device: Device, index: Size, value: Value) {
   }
 
   // The device has left its earlier answers behind, so a return to one is somebody else's doing.
-  @entries.retain(entry => entry.fate is not :answered or device.agrees(value, entry.value))
+  if not device.reports_out_of_order {
+    @entries.retain(entry => entry.fate is not :answered or device.agrees(value, entry.value))
+  }
+}
+
+// Whether the device could still report this value on its way to the command's.
+fn Entry.may_pass(self, device: Device, value: Value) -> Bool {
+  nearest = min(max(value, @stretch.low), @stretch.high)
+  (@fate is :unanswered or device.reports_out_of_order) and device.agrees(value, nearest)
+}
+
+fn Stretch.include(edit self, value: Value) {
+  @low = min(@low, value)
+  @high = max(@high, value)
 }
