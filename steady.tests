@@ -1,0 +1,93 @@
+fn dimmer_at(value: Int) -> Control {
+  var dimmer = slider(0, 100, Device { id: "lamp" })
+  _ = dimmer.report("lamp", value, 0s)
+  dimmer
+}
+
+fn Update.shows(self, value: Value, status: Status) -> Bool {
+  @value == value and @status == status
+}
+
+fn Update.sends(self, values: [Value]) -> Bool { @commands.map(command => command.value) == values }
+
+test "an old brightness doesn't pull the slider back in the middle of a drag" {
+  var dimmer = dimmer_at(20)
+  expect dimmer.press(1s).sends([])
+  expect dimmer.drag(40, 1s).commands == [Command { device: "lamp", value: 40 }]
+  expect dimmer.drag(70, 1100ms).sends([])
+  expect dimmer.report("lamp", 40, 1150ms).shows(70, :pending)
+  expect dimmer.release(80, 1160ms).wake_at == 1200ms
+  expect dimmer.tick(1200ms).sends([80])
+  expect dimmer.report("lamp", 80, 2s).shows(80, :confirmed)
+}
+
+test "an outside change waits until the control is let go" {
+  var dimmer = dimmer_at(20)
+  _ = dimmer.press(1s)
+  expect dimmer.report("lamp", 90, 2s).shows(20, :idle)
+  update = dimmer.let_go(3s)
+  expect update.shows(90, :idle) and update.sends([])
+}
+
+test "a control that's pressed before it has a value isn't given one" {
+  var dimmer = slider(0, 100, Device { id: "lamp" })
+  _ = dimmer.press(0s)
+  expect dimmer.report("lamp", 90, 1s).value is none
+}
+
+test "a failure is marked during a hold, and only gives way afterward" {
+  var dimmer = dimmer_at(20)
+  _ = dimmer.drag(60, 1s)
+  expect dimmer.tick(4s).shows(60, :failed)
+  expect dimmer.let_go(5s).shows(20, :failed)
+  expect dimmer.dismiss_failure(6s).shows(20, :idle)
+}
+
+test "a resting finger sends nothing more, but its release does" {
+  var dimmer = dimmer_at(20)
+  expect dimmer.drag(60, 1s).sends([60])
+  expect dimmer.drag(60, 2s).sends([])
+  _ = dimmer.report("lamp", 60, 2s)
+  expect dimmer.release(60, 3s).sends([60])
+  expect dimmer.tick(1m).shows(60, :confirmed)
+}
+
+test "a released value is sent despite a press, an outside change and a very late tick" {
+  var dimmer = dimmer_at(20)
+  _ = dimmer.drag(40, 1s)
+  _ = dimmer.release(50, 1010ms)
+  _ = dimmer.press(1020ms)
+  _ = dimmer.report("lamp", each(50, 99), 1030ms)
+  expect dimmer.tick(24h).sends([50])
+}
+
+test "a switch toggles from what it shows" {
+  var plug = on_off(Device { id: "plug" })
+  expect plug.toggle(0s).sends([1])
+  expect plug.toggle(1s).sends([0])
+  expect plug.report("plug", 1, 2s).shows(0, :pending)
+  expect plug.tick(4s).shows(1, :failed)
+  expect plug.toggle(5s).sends([0])
+}
+
+test "a time that goes backward counts as the latest one" {
+  var dimmer = dimmer_at(20)
+  _ = dimmer.tick(10s)
+  expect dimmer.release(50, 2s).wake_at == 13s
+}
+
+test "bad input is refused, and changes nothing" {
+  var dimmer = dimmer_at(20)
+  before = dimmer
+  value = each(-1, 101, Int.max_value())
+  expect dimmer.drag(value, 1s) fails :out_of_range(_)
+  expect dimmer.release(value, 1s) fails :out_of_range(_)
+  expect dimmer.report("lamp", value, 1s) fails :out_of_range(_)
+  expect dimmer.report("fan", 50, 1s) fails :unknown_device("fan")
+  expect dimmer == before
+}
+
+expect slider(5, 5, Device { id: "a" }) fails :empty_range
+expect on_off(Device { id: "a", spacing: -1ms }) fails :negative_spacing("a")
+expect on_off(Device { id: "a", timeout: 0s }) fails :timeout_not_positive("a")
+expect on_off(Device { id: "a", tolerance: 1 }) fails :tolerance_too_wide("a")
