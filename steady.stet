@@ -10,6 +10,7 @@
 pub module
 
 import ./devices
+import ./groups
 import ./links { Link }
 
 must not panic
@@ -17,6 +18,7 @@ must not panic
 pub type Value = devices.Value
 pub type Device = devices.Device
 pub type Status = links.Status
+pub type Blend = groups.Blend
 
 // Set this device to this value.
 pub data Command { device: Text, value: Value }
@@ -25,14 +27,21 @@ pub data Update {
   // What to draw. It's none if no device has reported, and there's no request to show instead.
   value: Value?,
   status: Status,
+  // Whether the devices differ, so that the value is a blend.
+  is_mixed: Bool,
   // Send these now. Each is returned just once.
   commands: List<Command>,
   // When to call `tick`, in place of any time given earlier. It's none if nothing is pending.
   wake_at: Duration?,
 }
 
+// How one of a control's devices is doing.
+pub data Member { device: Text, reported: Value?, status: Status }
+
 pub type SetupError =
   | empty_range
+  | no_devices
+  | duplicate_device(Text)
   | negative_spacing(Text)
   | timeout_not_positive(Text)
   | tolerance_too_wide(Text)
@@ -44,6 +53,8 @@ SetupError is Shown {
   fn text(self) -> Text {
     match self {
       :empty_range => "a control's low end has to be below its high end"
+      :no_devices => "a control needs at least one device"
+      :duplicate_device(id) => "two devices are named {id}"
       :negative_spacing(id) => "the spacing of {id} is negative"
       :timeout_not_positive(id) => "the timeout of {id} has to be more than 0"
       :tolerance_too_wide(id) => "the tolerance of {id} would let any report confirm any request"
@@ -63,26 +74,38 @@ InputError is Shown {
 // A control can be pressed before it has a value.
 type Grip = free | held(Value?)
 
-// One switch or slider on the screen.
+// One switch or slider on the screen, for one device or a group.
 pub type Control {
   low: Value,
   high: Value,
-  link: Link,
+  blend: Blend,
+  links: List<Link>,
   grip: Grip = :free,
   clock: Duration? = none,
 }
 
-// Makes a control whose values run from low to high, inclusive.
-export fn slider(low: Value, high: Value, member: Device) -> Control fails SetupError {
+// Makes a control whose values run from low to high, inclusive. Each request goes to every member.
+export fn slider(low: Value, high: Value, members: [Device], blend: Blend = :average) -> Control
+    fails SetupError {
   if low >= high { fail :empty_range }
-  if member.spacing < 0s { fail :negative_spacing(member.id) }
-  if member.timeout <= 0s { fail :timeout_not_positive(member.id) }
-  if member.tolerance >= high - low { fail :tolerance_too_wide(member.id) }
-  Control { low, high, link: Link(member) }
+  if members.is_empty() { fail :no_devices }
+
+  var ids = Set<Text>()
+  for member in members {
+    if ids.has(member.id) { fail :duplicate_device(member.id) }
+    if member.spacing < 0s { fail :negative_spacing(member.id) }
+    if member.timeout <= 0s { fail :timeout_not_positive(member.id) }
+    if member.tolerance >= high - low { fail :tolerance_too_wide(member.id) }
+    ids.add(member.id)
+  }
+
+  Control { low, high, blend, links: members.map(member => Link(member)) }
 }
 
 // Makes a control that's 0 for off and 1 for on.
-export fn on_off(member: Device) -> Control fails SetupError { slider(0, 1, member) }
+export fn on_off(members: [Device], blend: Blend = :highest) -> Control fails SetupError {
+  slider(0, 1, members, blend)
+}
 
 // The user has touched the control. It stays where it is until they move it or let go.
 export fn Control.press(edit self, now: Duration) -> Update {
@@ -121,15 +144,15 @@ export fn Control.let_go(edit self, now: Duration) -> Update {
 export fn Control.report(edit self, device: Str, value: Int, now: Duration) -> Update
     fails InputError {
   reported = @checked(value)
-  if device != @link.device.id { fail :unknown_device(device) }
+  index = @links.find_where(link => link.device.id == device) else fail :unknown_device(device)
   time = @time_at(now)
-  @link.report(reported, time)
+  @links[index].report(reported, time)
   @tick(now)
 }
 
 // Clears a failure that the user has seen. A new request or a late confirmation clears it too.
 export fn Control.dismiss_failure(edit self, now: Duration) -> Update {
-  @link.dismiss_failure()
+  for edit link in @links { link.dismiss_failure() }
   @tick(now)
 }
 
@@ -138,24 +161,41 @@ export fn Control.tick(edit self, now: Duration) -> Update {
   time = @time_at(now)
   @clock = time
   var commands = List<Command>()
-  @link.expire(time)
-  if @link.send_due(time) is some(value) {
-    commands.push(Command { device: @link.device.id, value })
+  for edit link in @links {
+    link.expire(time)
+    if link.send_due(time) is some(value) {
+      commands.push(Command { device: link.device.id, value })
+    }
   }
 
-  Update { value: @value(), status: @status(), commands, wake_at: @link.wake_at() }
+  Update {
+    value: @value(),
+    status: @status(),
+    is_mixed: groups.is_mixed(@links),
+    commands,
+    wake_at: groups.first_wake(@links),
+  }
 }
 
 // The value of the last Update.
 export fn Control.value(self) -> Value? {
   match @grip {
     :held(value) => value
-    :free => @link.shown()
+    :free => groups.blended_value(@links, @blend)
   }
 }
 
 // The status of the last Update.
-export fn Control.status(self) -> Status { @link.status() }
+export fn Control.status(self) -> Status { groups.overall_status(@links) }
+
+// Lists the devices in the order that they were given, so that you can say which of them failed.
+export fn Control.members(self) -> List<Member> {
+  @links.map(link => Member {
+    device: link.device.id,
+    reported: link.reported,
+    status: link.status(),
+  })
+}
 
 export fn Control.is_held(self) -> Bool { @grip is :held(_) }
 
@@ -165,7 +205,9 @@ fn Control.release_at(edit self, value: Value, now: Duration) -> Update {
   @let_go(now)
 }
 
-fn Control.request(edit self, value: Value) { @link.request(value) }
+fn Control.request(edit self, value: Value) {
+  for edit link in @links { link.request(value) }
+}
 
 fn Control.checked(self, value: Int) -> Value fails InputError {
   if not @low <= value <= @high { fail :out_of_range(value) }

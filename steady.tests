@@ -1,5 +1,5 @@
 fn dimmer_at(value: Int) -> Control {
-  var dimmer = slider(0, 100, Device { id: "lamp" })
+  var dimmer = slider(0, 100, [Device { id: "lamp" }])
   _ = dimmer.report("lamp", value, 0s)
   dimmer
 }
@@ -30,7 +30,7 @@ test "an outside change waits until the control is let go" {
 }
 
 test "a control that's pressed before it has a value isn't given one" {
-  var dimmer = slider(0, 100, Device { id: "lamp" })
+  var dimmer = slider(0, 100, [Device { id: "lamp" }])
   _ = dimmer.press(0s)
   expect dimmer.report("lamp", 90, 1s).value is none
 }
@@ -62,7 +62,7 @@ test "a released value is sent despite a press, an outside change and a very lat
 }
 
 test "a switch toggles from what it shows" {
-  var plug = on_off(Device { id: "plug" })
+  var plug = on_off([Device { id: "plug" }])
   expect plug.toggle(0s).sends([1])
   expect plug.toggle(1s).sends([0])
   expect plug.report("plug", 1, 2s).shows(0, :pending)
@@ -87,7 +87,69 @@ test "bad input is refused, and changes nothing" {
   expect dimmer == before
 }
 
-expect slider(5, 5, Device { id: "a" }) fails :empty_range
-expect on_off(Device { id: "a", spacing: -1ms }) fails :negative_spacing("a")
-expect on_off(Device { id: "a", timeout: 0s }) fails :timeout_not_positive("a")
-expect on_off(Device { id: "a", tolerance: 1 }) fails :tolerance_too_wide("a")
+expect slider(5, 5, [Device { id: "a" }]) fails :empty_range
+expect on_off([Device { id: "a", spacing: -1ms }]) fails :negative_spacing("a")
+expect on_off([Device { id: "a", timeout: 0s }]) fails :timeout_not_positive("a")
+expect on_off([Device { id: "a", tolerance: 1 }]) fails :tolerance_too_wide("a")
+expect on_off([]) fails :no_devices
+expect on_off([Device { id: "a" }, Device { id: "a" }]) fails :duplicate_device("a")
+
+// A quick lamp at 20, and a slow one that rounds at 60.
+fn room(blend: Blend = :average) -> Control {
+  slow = Device { id: "slow", spacing: 1s, timeout: 10s, tolerance: 5 }
+  var group = slider(0, 100, [Device { id: "quick" }, slow], blend)
+  _ = group.report("quick", 20, 0s)
+  _ = group.report("slow", 60, 0s)
+  group
+}
+
+expect room().value() == 40 and room(:highest).value() == 60 and room(:lowest).value() == 20
+
+test "a group stays still while its devices answer one by one" {
+  var group = room(each(Blend.all))
+  expect group.tick(0s).is_mixed
+  expect group.release(77, 1s).sends([77, 77])
+  expect group.report("quick", 77, 2s).shows(77, :pending)
+  update = group.report("slow", 80, 8s)
+  expect update.shows(77, :confirmed) and not update.is_mixed
+}
+
+test "each device in a group has its own pace" {
+  var group = room()
+  _ = group.drag(70, 1s)
+  expect group.drag(80, 1200ms).commands == [Command { device: "quick", value: 80 }]
+  expect group.release(90, 1300ms).wake_at == 1400ms
+  expect group.tick(1400ms).wake_at == 2s
+  expect group.tick(2s).commands == [Command { device: "slow", value: 90 }]
+}
+
+test "a group says which device didn't take the request" {
+  var group = room()
+  _ = group.release(80, 1s)
+  expect group.tick(4s).shows(50, :failed)
+  expect group.report("slow", 80, 5s).shows(50, :failed)
+  expect group.members() == [
+    Member { device: "quick", reported: 20, status: :failed },
+    Member { device: "slow", reported: 80, status: :confirmed },
+  ]
+}
+
+test "a group is no longer confirmed once somebody changes one of its devices" {
+  var group = room()
+  _ = group.release(80, 1s)
+  _ = group.report("quick", 80, 2s)
+  _ = group.report("slow", 80, 2s)
+  expect group.report("quick", 0, 3s).shows(40, :idle)
+}
+
+test "a device that has never reported is left out of the blend" {
+  var group = slider(0, 100, [Device { id: "a" }, Device { id: "b" }], each(Blend.all))
+  expect group.report("b", 70, 0s).shows(70, :idle)
+}
+
+test "toggling a group that's partly on turns it all off" {
+  var group = on_off([Device { id: "a" }, Device { id: "b" }])
+  _ = group.report("a", 0, 0s)
+  _ = group.report("b", 1, 0s)
+  expect group.toggle(1s).sends([0, 0])
+}
