@@ -1,6 +1,6 @@
 // Follows the requests to one device: when each is sent, and whether it took.
 
-import ./devices { Device, Value, distance }
+import ./devices { Device, Value }
 import ./trails { Cause, Trail }
 
 // How the latest request is going. With `idle` there's none to speak of: nothing was asked yet, or
@@ -12,14 +12,7 @@ pub type Status = idle | pending | confirmed | failed
 pub type Stage = waiting | contested | confirmed | failed | closed
 
 // A request that has been sent.
-pub data Request {
-  value: Value,
-  stage: Stage,
-  sent_at: Duration,
-  deadline: Duration,
-  // The report that the next one has to improve on, to count as progress.
-  nearest: Value?,
-}
+pub data Request { value: Value, stage: Stage, sent_at: Duration, deadline: Duration }
 
 pub type Link {
   pub readonly device: Device,
@@ -67,9 +60,8 @@ pub fn Link.send_due(edit self, now: Duration) -> Value? {
 
   // A device that's already there may have no change to report.
   stage: Stage = if @is_at(value) and @is_steady() { :confirmed } else { :waiting }
-  deadline = now + @device.timeout
-  @trail.add(value, @reported, deadline)
-  @sent = Request { value, stage, sent_at: now, deadline, nearest: @reported }
+  @trail.add(@device, value, @reported, now)
+  @sent = Request { value, stage, sent_at: now, deadline: now + @device.timeout }
   @queued = none
   value
 }
@@ -85,6 +77,7 @@ pub fn Link.expire(edit self, now: Duration) {
 pub fn Link.report(edit self, value: Value, now: Duration) {
   @expire(now)
   cause = @trail.explain(@device, value, @reported, now)
+  is_progress = @trail.follow(@device, value, cause, now)
   if edit @sent is some(request) {
     request.stage = if @device.agrees(value, request.value) {
       stage_on_target(request.stage, cause, @trail.may_leave(@device, value))
@@ -92,10 +85,7 @@ pub fn Link.report(edit self, value: Value, now: Duration) {
       stage_off_target(request.stage, cause)
     }
 
-    if now < request.deadline {
-      request.note_progress(@device, value, cause, now)
-      @trail.extend_latest(request.deadline)
-    }
+    if is_progress { request.deadline = now + @device.timeout }
   }
 
   @reported = value
@@ -133,19 +123,3 @@ fn Link.is_steady(self) -> Bool {
 }
 
 pub fn Request.is_open(self) -> Bool { @stage is :waiting | :contested }
-
-// Gives a fade more time for as long as it keeps getting nearer.
-fn Request.note_progress(edit self, device: Device, position: Value, cause: Cause, now: Duration) {
-  // At first the device may be heading elsewhere, on an earlier command. Later it has to beat its
-  // best, or one that wobbles would keep the request pending forever.
-  is_early = now < @sent_at + device.timeout
-  is_nearer = @nearest is some(nearest) and distance(position, @value) < distance(nearest, @value)
-  is_step = match cause {
-    :ramp => is_nearer or is_early
-    :echo => is_nearer and not device.agrees(position, @value)
-    :outside => false
-  }
-
-  if is_step { @deadline = now + device.timeout }
-  if is_nearer or is_early { @nearest = position }
-}

@@ -261,3 +261,22 @@ test "a lamp may announce its target, and then fade to it" {
   lamp.report(80, 6s)
   expect lamp.shows(80, :confirmed)
 }
+
+test "a lamp that has announced one target may still be far from it when it gets the next" {
+  var lamp = Link(Device { id: "lamp", reports_out_of_order: true })
+  lamp.report(100, 0s)
+  lamp.send([10])
+  lamp.report(10, 100ms)
+  lamp.send([0], from: 1s)
+  lamp.report(0, 3100ms)
+  for step in 1..=8 {
+    lamp.report_unmoved([100 - step * 10], from: 2500ms + 1s * step)
+  }
+}
+
+test "a lost request fails even if a slow fade to an earlier one passes through it" {
+  var blind = lamp_at(0)
+  blind.send([100, 50])
+  for step in 1..=10 { blind.report(step * 10, 1s * step) }
+  expect blind.shows(100, :failed)
+}

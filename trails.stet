@@ -3,7 +3,7 @@
 // Reports carry no command identifiers, so a report is put down to the oldest unanswered command
 // that could have caused it. That never assumes that the device is further along than it is.
 
-import ./devices { Device, Value, max_value, min_value }
+import ./devices { Device, Value, distance, max_value, min_value }
 
 // An echo repeats a command, or what the device said before. A ramp is a value on the way to one.
 pub type Cause = echo | ramp | outside
@@ -14,7 +14,14 @@ type Fate = unanswered | answered | skipped
 // The values that a device may pass through, and until when.
 type Stretch { low: Value, high: Value, expires_at: Duration }
 
-type Entry { value: Value, fate: Fate, stretch: Stretch }
+type Entry {
+  value: Value,
+  sent_at: Duration,
+  fate: Fate,
+  stretch: Stretch,
+  // The report that the next one has to improve on, to count as progress.
+  nearest: Value?,
+}
 
 pub type Trail {
   // These are in the order that their commands were sent.
@@ -26,23 +33,23 @@ pub type Trail {
 pub fn Trail.new() -> Trail { Trail {} }
 
 // Records a command that's being sent to a device that was last reported at `start`.
-pub fn Trail.add(edit self, value: Value, start: Value?, expires_at: Duration) {
-  // The device goes on obeying the previous command until this one reaches it.
-  @extend_latest(expires_at)
+pub fn Trail.add(edit self, device: Device, value: Value, start: Value?, now: Duration) {
+  expires_at = now + device.timeout
 
   // A device that has never reported could be anywhere.
   var stretch = Stretch { low: start else min_value, high: start else max_value, expires_at }
   stretch.include(value)
-  if @drift is some(drift) {
-    stretch.include(drift.low)
-    stretch.include(drift.high)
+  if @drift is some(drift) { stretch.cover(drift) }
+
+  if edit @entries.get(@entries.size - 1) is some(previous) {
+    // The device goes on obeying the previous command until this one reaches it.
+    previous.stretch.expires_at = expires_at
+
+    // Its last report may have been of that command's target, and not of where it is.
+    if device.reports_out_of_order { stretch.cover(previous.stretch) }
   }
 
-  @entries.push(Entry { value, fate: :unanswered, stretch })
-}
-
-pub fn Trail.extend_latest(edit self, expires_at: Duration) {
-  if not @entries.is_empty() { @entries[@entries.size - 1].stretch.expires_at = expires_at }
+  @entries.push(Entry { value, sent_at: now, fate: :unanswered, stretch, nearest: start })
 }
 
 pub fn Trail.expire(edit self, now: Duration) {
@@ -83,12 +90,24 @@ pub fn Trail.explain(
     }
   }
 
-  // A command that hasn't arrived yet may find the device here.
+  cause
+}
+
+// Notes where the device has got to, and gives more time to each command that it may be fading
+// toward. Returns whether the latest is one of those.
+pub fn Trail.follow(
+  edit self,
+  device: Device,
+  position: Value,
+  cause: Cause,
+  now: Duration,
+) -> Bool {
+  var is_progress = false
   for edit entry in @entries {
-    if entry.fate is :unanswered { entry.stretch.include(value) }
+    is_progress = entry.may_be_underway(device) and entry.follow(device, position, cause, now)
   }
 
-  cause
+  is_progress
 }
 
 fn Trail.is_late_echo(self, device: Device, value: Value) -> Bool {
@@ -114,13 +133,42 @@ fn Trail.answer(edit self, device: Device, index: Size, value: Value) {
   }
 }
 
+fn Entry.may_be_underway(self, device: Device) -> Bool {
+  @fate is :unanswered or device.reports_out_of_order
+}
+
 // Whether the device could still report this value on its way to the command's.
 fn Entry.may_pass(self, device: Device, value: Value) -> Bool {
-  nearest = min(max(value, @stretch.low), @stretch.high)
-  (@fate is :unanswered or device.reports_out_of_order) and device.agrees(value, nearest)
+  @may_be_underway(device)
+    and @stretch.low - device.tolerance <= value <= @stretch.high + device.tolerance
+}
+
+// Returns whether this position is a step toward the command's value.
+fn Entry.follow(edit self, device: Device, position: Value, cause: Cause, now: Duration) -> Bool {
+  // At first the device may be heading elsewhere, on an earlier command. Later it has to beat its
+  // best, or one that wobbles would keep a request pending forever.
+  is_early = now < @sent_at + device.timeout
+  is_nearer = @nearest is some(nearest) and distance(position, @value) < distance(nearest, @value)
+  is_step = match cause {
+    :ramp => is_nearer or is_early
+    :echo => is_nearer and not device.agrees(position, @value)
+    :outside => false
+  }
+
+  if is_step { @stretch.expires_at = now + device.timeout }
+  if is_nearer or is_early { @nearest = position }
+
+  // If the command hasn't arrived yet, it may find the device here.
+  @stretch.include(position)
+  is_step
 }
 
 fn Stretch.include(edit self, value: Value) {
   @low = min(@low, value)
   @high = max(@high, value)
+}
+
+fn Stretch.cover(edit self, other: Stretch) {
+  @include(other.low)
+  @include(other.high)
 }
