@@ -280,3 +280,24 @@ test "a lost request fails even if a slow fade to an earlier one passes through 
   for step in 1..=10 { blind.report(step * 10, 1s * step) }
   expect blind.shows(100, :failed)
 }
+
+test "a fade's step that's near several commands doesn't use up their echoes" {
+  var fan = lamp_at(75, tolerance: 12)
+  fan.send([28, 40, 30])
+  fan.report(35, 1s)
+  fan.send([30], from: 1s)
+  positions: List<Value> = [25, 45, 50, 40, 25]
+  for step, position in positions {
+    fan.report(position, 1100ms + 100ms * step)
+    expect fan.shown() == 30
+  }
+
+  expect fan.status() == :confirmed
+}
+
+test "a lost request fails if the device creeps past it, to an earlier one's rounded value" {
+  var fan = lamp_at(40, tolerance: 12)
+  fan.send([11, 17])
+  for step in 1..=20 { fan.report(40 - step * 2, 1s * step) }
+  expect fan.shows(0, :failed)
+}

@@ -21,6 +21,8 @@ type Entry {
   stretch: Stretch,
   // The report that the next one has to improve on, to count as progress.
   nearest: Value?,
+  // How many more steps a fade could take without leaving the tolerance around the value.
+  settling_steps: Int,
 }
 
 pub type Trail {
@@ -49,7 +51,14 @@ pub fn Trail.add(edit self, device: Device, value: Value, start: Value?, now: Du
     if device.reports_out_of_order { stretch.cover(previous.stretch) }
   }
 
-  @entries.push(Entry { value, sent_at: now, fate: :unanswered, stretch, nearest: start })
+  @entries.push(Entry {
+    value,
+    sent_at: now,
+    fate: :unanswered,
+    stretch,
+    nearest: start,
+    settling_steps: 2 * device.tolerance,
+  })
 }
 
 pub fn Trail.expire(edit self, now: Duration) {
@@ -74,10 +83,12 @@ pub fn Trail.explain(
   cause: Cause = if oldest is some(index) and device.agrees(value, @entries[index].value) {
     @answer(device, index, value)
     :echo
-  } else if previous == value or @is_late_echo(device, value) {
+  } else if previous == value {
     :echo
   } else if @entries.any(entry => entry.may_pass(device, value)) {
     :ramp
+  } else if @is_late_echo(device, value) {
+    :echo
   } else {
     :outside
   }
@@ -88,6 +99,10 @@ pub fn Trail.explain(
       high: if value > start { max_value } else { value },
       expires_at: now + device.timeout,
     }
+  }
+
+  if previous != value {
+    for edit entry in @entries { entry.settle(device, value, now) }
   }
 
   cause
@@ -128,7 +143,8 @@ fn Trail.answer(edit self, device: Device, index: Size, value: Value) {
   }
 
   // The device has left its earlier answers behind, so a return to one is somebody else's doing.
-  if not device.reports_out_of_order {
+  // That's unsure if it rounds, since a step of a fade can pass for the answer to a nearby command.
+  if device.tolerance == 0 and not device.reports_out_of_order {
     @entries.retain(entry => entry.fate is not :answered or device.agrees(value, entry.value))
   }
 }
@@ -161,6 +177,14 @@ fn Entry.follow(edit self, device: Device, position: Value, cause: Cause, now: D
   // If the command hasn't arrived yet, it may find the device here.
   @stretch.include(position)
   is_step
+}
+
+// Keeps a command in mind while the device may be fading on to its rounded value.
+fn Entry.settle(edit self, device: Device, position: Value, now: Duration) {
+  if @settling_steps > 0 and device.agrees(position, @value) {
+    @settling_steps -= 1
+    @stretch.expires_at = now + device.timeout
+  }
 }
 
 fn Stretch.include(edit self, value: Value) {

@@ -149,6 +149,13 @@ test "working lamps never move the control or fail it, and a later outside chang
   expect room.control.value() == elsewhere
 }
 
+// This rare run once showed a failure.
+test "a fade that turns around near an earlier command's value is still progress" {
+  var room = Room(143_009, loss_percent: 0)
+  room.play()
+  expect not room.was_disturbed
+}
+
 test "when commands are lost, just the lamps that missed the last value end up failed" {
   set_time_limit(120s)
   var room = Room(each(0..500), loss_percent: 40)
