@@ -22,6 +22,10 @@ pub type Link {
   pub readonly sent: Request? = none,
   trail: Trail,
 }
+  // A request is only confirmed for as long as the device's last report agrees with it.
+  claim if @sent is some(request) and request.stage is :confirmed {
+    @reported is some(reported) and @device.agrees(reported, request.value)
+  }
 
 pub fn Link.new(take device: Device) -> Link { Link { device, trail: Trail() } }
 
@@ -39,6 +43,9 @@ pub fn Link.status(self) -> Status {
 // The value to draw for this device. A confirmed request stays where the user put it, so that a
 // device's rounding doesn't make the control twitch.
 pub fn Link.shown(self) -> Value? {
+  claim if @status() is :failed | :idle { result == @reported }
+  claim if @status() is :confirmed { result is some(value) and @is_at(value) }
+
   if @queued is not none { return @queued }
   if @sent is some(request) and request.stage is :waiting | :confirmed { return request.value }
   @reported
@@ -46,6 +53,9 @@ pub fn Link.shown(self) -> Value? {
 
 // When the passing of time will next change something.
 pub fn Link.wake_at(self) -> Duration? {
+  claim if @sent is not none { (result is not none) == (@status() is :pending) }
+  claim if @queued is not none and result is some(time) { @is_ready(time) }
+
   request = try @sent
   if @queued is not none { return request.sent_at + @device.spacing }
   if request.is_open() { request.deadline } else { none }
@@ -55,6 +65,8 @@ pub fn Link.request(edit self, value: Value) { @queued = value }
 
 // Returns the queued value if its turn has come. The caller has to send it.
 pub fn Link.send_due(edit self, now: Duration) -> Value? {
+  claim result == if (old self).is_ready(now) { old @queued } else { none }
+
   value = try @queued
   if @sent is some(previous) and now < previous.sent_at + @device.spacing { return none }
 
@@ -113,6 +125,9 @@ pub fn Link.dismiss_failure(edit self) {
 
 // Whether the device's last report agrees with this value.
 pub fn Link.is_at(self, value: Value) -> Bool {
+  claim result
+    == (@reported is some(last) and -@device.tolerance <= last - value <= @device.tolerance)
+
   @reported is some(reported) and @device.agrees(reported, value)
 }
 
@@ -123,3 +138,19 @@ fn Link.is_steady(self) -> Bool {
 }
 
 pub fn Request.is_open(self) -> Bool { @stage is :waiting | :contested }
+
+pub spec fn Link.last_sent_at(self) -> Duration? { @sent?.sent_at }
+
+// Whether the device has had its full spacing since the last command.
+pub spec fn Link.is_ready(self, now: Duration) -> Bool {
+  if @last_sent_at() is some(time) { now >= time + @device.spacing } else { true }
+}
+
+// Whether the newest request has run out of time, with the device somewhere else.
+pub spec fn Link.is_overdue(self, now: Duration) -> Bool {
+  @queued is none
+    and @status() is :pending
+    and @sent is some(request)
+    and now >= request.deadline
+    and not @is_at(request.value)
+}

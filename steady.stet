@@ -109,12 +109,18 @@ export fn on_off(members: [Device], blend: Blend = :highest) -> Control fails Se
 
 // The user has touched the control. It stays where it is until they move it or let go.
 export fn Control.press(edit self, now: Duration) -> Update {
+  claim @is_held() and result.value == (old self).value()
+  claim loses_nothing(old @links, @links, result.commands)
+
   @grip = :held(@value())
   @tick(now)
 }
 
 // The user has moved the control, and is still holding it. This needs no `press` first.
 export fn Control.drag(edit self, value: Int, now: Duration) -> Update fails InputError {
+  claim fails == not (@low <= value <= @high)
+  claim if succeeds { @is_held() and result.value == value } else { identical(self, old self) }
+
   chosen = @checked(value)
 
   // A resting finger gives a stream of events, which shouldn't each become a command.
@@ -125,6 +131,12 @@ export fn Control.drag(edit self, value: Int, now: Duration) -> Update fails Inp
 
 // The user has let go at this value. Call it by itself for a click on the track, a key or a preset.
 export fn Control.release(edit self, value: Int, now: Duration) -> Update fails InputError {
+  claim fails == not (@low <= value <= @high)
+  claim if fails { identical(self, old self) }
+  claim if succeeds {
+    every link in @links { is_sent_or_queued(value, link, result.commands) }
+  }
+
   @release_at(@checked(value), now)
 }
 
@@ -136,6 +148,8 @@ export fn Control.toggle(edit self, now: Duration) -> Update {
 
 // Ends a hold without choosing a value, as when the pointer is lost. What was dragged to stands.
 export fn Control.let_go(edit self, now: Duration) -> Update {
+  claim loses_nothing(old @links, @links, result.commands)
+
   @grip = :free
   @tick(now)
 }
@@ -143,6 +157,18 @@ export fn Control.let_go(edit self, now: Duration) -> Update {
 // A device has said what its value is.
 export fn Control.report(edit self, device: Str, value: Int, now: Duration) -> Update
     fails InputError {
+  claim succeeds == (@low <= value <= @high and (old @links).any(link => link.device.id == device))
+  claim if succeeds {
+    loses_nothing(old @links, @links, result.commands)
+  } else {
+    identical(self, old self)
+  }
+
+  // No report moves a control while it's being held.
+  claim if succeeds and (old self).is_held() {
+    @is_held() and @value() == (old self).value() and result.value == @value()
+  }
+
   reported = @checked(value)
   index = @links.find_where(link => link.device.id == device) else fail :unknown_device(device)
   time = @time_at(now)
@@ -152,22 +178,30 @@ export fn Control.report(edit self, device: Str, value: Int, now: Duration) -> U
 
 // Clears a failure that the user has seen. A new request or a late confirmation clears it too.
 export fn Control.dismiss_failure(edit self, now: Duration) -> Update {
+  claim loses_nothing(old @links, @links, result.commands)
+
   for edit link in @links { link.dismiss_failure() }
   @tick(now)
 }
 
 // Lets time pass. Call it at the last Update's `wake_at`. Calling it more often does no harm.
 export fn Control.tick(edit self, now: Duration) -> Update {
-  time = @time_at(now)
-  @clock = time
-  var commands = List<Command>()
-  for edit link in @links {
-    link.expire(time)
-    if link.send_due(time) is some(value) {
-      commands.push(Command { device: link.device.id, value })
+  spec moment = (old self).time_at(now)
+
+  claim @grip == old @grip and result.value == @value() and result.status == @status()
+  claim loses_nothing(old @links, @links, result.commands)
+  claim sends_just_what_is_due(old @links, @links, result.commands, moment)
+
+  // A request that was never confirmed gives way to the last report, and is marked as failed.
+  claim every i, before in old @links {
+    if before.is_overdue(moment) {
+      result.status is :failed and @links[i].shown() == before.reported
     }
   }
 
+  time = @time_at(now)
+  @clock = time
+  commands = advance(edit @links, time)
   Update {
     value: @value(),
     status: @status(),
@@ -200,6 +234,8 @@ export fn Control.members(self) -> List<Member> {
 export fn Control.is_held(self) -> Bool { @grip is :held(_) }
 
 fn Control.release_at(edit self, value: Value, now: Duration) -> Update {
+  claim every link in @links { is_sent_or_queued(value, link, result.commands) }
+
   // This is sent even if a drag has just sent the same value, since that may have been lost.
   @request(value)
   @let_go(now)
@@ -215,3 +251,71 @@ fn Control.checked(self, value: Int) -> Value fails InputError {
 }
 
 fn Control.time_at(self, now: Duration) -> Duration { max(now, @clock else now) }
+
+// Brings every device up to this time, and returns the commands whose turn has come.
+fn advance(edit all: List<Link>, now: Duration) -> List<Command> {
+  claim loses_nothing(old all, all, result)
+  claim sends_just_what_is_due(old all, all, result, now)
+  claim every i, before in old all {
+    if before.is_overdue(now) {
+      all[i].status() is :failed and all[i].reported == before.reported
+    }
+  }
+
+  var commands = List<Command>()
+  for edit link in all {
+    link.expire(now)
+    if link.send_due(now) is some(value) {
+      commands.push(Command { device: link.device.id, value })
+    }
+  }
+
+  commands
+}
+
+// The claims above are written in these terms.
+
+spec fn has_command(commands: [Command], link: Link, value: Int) -> Bool {
+  any command in commands { command.device == link.device.id and command.value == value }
+}
+
+spec fn is_sent_or_queued(value: Int, link: Link, commands: [Command]) -> Bool {
+  (link.queued is some(queued) and queued == value) or has_command(commands, link, value)
+}
+
+// Each value that was waiting for its turn is either sent now or still waiting.
+spec fn loses_nothing(before: [Link], after: [Link], commands: [Command]) -> Bool {
+  after.size == before.size and every i, link in before {
+    after[i].device == link.device
+      and if link.queued is some(value) {
+        is_sent_or_queued(value, after[i], commands)
+      } else {
+        true
+      }
+  }
+}
+
+// A waiting value is sent as soon as its device is ready, which starts the spacing again. Nothing
+// else is sent.
+spec fn sends_just_what_is_due(
+  before: [Link],
+  after: [Link],
+  commands: [Command],
+  now: Duration,
+) -> Bool {
+  after.size == before.size
+    and (every i, link in before { takes_its_turn(link, after[i], commands, now) })
+    and every command in commands {
+      any link in before {
+        link.device.id == command.device and link.queued == command.value and link.is_ready(now)
+      }
+    }
+}
+
+spec fn takes_its_turn(before: Link, after: Link, commands: [Command], now: Duration) -> Bool {
+  if before.queued is some(value) and before.is_ready(now) {
+    has_command(commands, before, value) and after.queued is none and after.last_sent_at() == now
+  } else {
+    after.queued == before.queued and after.last_sent_at() == before.last_sent_at()
+  }
+}

@@ -109,7 +109,7 @@ pub fn Trail.explain(
 }
 
 // Notes where the device has got to, and gives more time to each command that it may be fading
-// toward. Returns whether the latest is one of those.
+// toward. Returns whether the newest that it remembers is one of those.
 pub fn Trail.follow(
   edit self,
   device: Device,
