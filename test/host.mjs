@@ -1,0 +1,35 @@
+import assert from "node:assert/strict";
+import { InputError, onOff, slider } from "../tmp/js/index.js";
+
+const dimmer = slider(0, 100, [{ id: "lamp", tolerance: 1 }]);
+dimmer.report("lamp", 20, 0);
+assert.deepEqual(dimmer.drag(40, 1000).commands, [{ device: "lamp", value: 40 }]);
+assert.equal(dimmer.release(80, 1100).wakeAt, 1200);
+assert.deepEqual(dimmer.tick(1200).commands, [{ device: "lamp", value: 80 }]);
+assert.equal(dimmer.report("lamp", 39, 1500).value, 80);
+assert.deepEqual(dimmer.report("lamp", 79, 1700), {
+  value: 80,
+  status: "confirmed",
+  isMixed: false,
+  commands: [],
+  wakeAt: null,
+});
+assert.throws(() => dimmer.report("lamp", 255, 1800), InputError);
+
+// A browser's clock has fractions of a millisecond.
+assert.equal(onOff([{ id: "plug" }]).toggle(12.3456789).value, 1);
+
+// A whole building follows one control.
+const lamps = Array.from({ length: 1000 }, (_, number) => ({ id: `lamp ${number}` }));
+const building = slider(0, 100, lamps);
+for (const { device, value } of building.release(70, 0).commands) building.report(device, value, 500);
+assert.equal(building.status(), "confirmed");
+
+// A drag goes back and forth for an hour, with each echo a second behind.
+const inFlight = [];
+for (let frame = 0; frame < 180_000; frame++) {
+  const now = 10_000 + frame * 20;
+  const value = Math.abs((frame % 194) - 97);
+  inFlight.push(...dimmer.drag(value, now).commands);
+  if (inFlight.length > 5) assert.equal(dimmer.report("lamp", inFlight.shift().value, now).value, value);
+}
