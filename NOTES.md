@@ -11,3 +11,17 @@
 4. A device is only sent values that I chose, and never faster than it can take them.
 5. Echoes of my own commands, and the fades between them, don't move the control. Somebody else's change does.
 6. The control doesn't lie to me: once nothing is pending, it shows what the devices last reported, give or take their rounding.
+
+## Other rules
+- A report is put down to our own command if it matches a recent one, or lies on the way to one that's unanswered. An outside change to such a value is shown when the request times out, and as a failure.
+- Any other change is shown at once, unless the control is held or has a value waiting to be sent. A pending request still gets its full time, since its command may be on the way.
+- A late echo or a step of a fade turns `confirmed` back to `pending`, without moving the control.
+- On, off, on is confirmed by its last echo. If the device sends fewer, it's confirmed at the timeout, provided that the last report agrees.
+- A fade gets more time for as long as it keeps getting nearer. One that stalls or wobbles fails.
+- A confirmed control stays at the user's value, and doesn't snap to the device's rounding of it.
+- A drag to the value that's already held sends nothing. A release is sent even if a drag has just sent that value, and waits for the spacing like any command.
+- A command is never retried, and a failed one isn't undone.
+- A control has no value until a device reports or the user chooses one. A group's blend leaves out devices that have none.
+- A toggle goes to the low end from anywhere above it, and otherwise to the high end.
+- A time that's earlier than the last call's counts as the last call's.
+- Controls know nothing of each other. If two share a device, both need its reports, each spaces out only its own commands, and each sees the other's as outside changes.
