@@ -189,6 +189,7 @@ export fn Control.tick(edit self, now: Duration) -> Update {
   spec moment = (old self).time_at(now)
 
   claim @grip == old @grip and result.value == @value() and result.status == @status()
+  claim if (old self).is_held() { result.value == (old self).value() }
   claim loses_nothing(old @links, @links, result.commands)
   claim sends_just_what_is_due(old @links, @links, result.commands, moment)
 
