@@ -59,6 +59,24 @@ test "a failure stays until it's dismissed, while the value follows the device" 
   expect lamp.shows(35, :idle)
 }
 
+test "a dismissed request isn't confirmed by a late answer" {
+  var lamp = lamp_at(20, tolerance: 2)
+  lamp.send([80])
+  lamp.expire(3s)
+  lamp.dismiss_failure()
+  lamp.report(79, 4s)
+  expect lamp.shows(79, :idle)
+}
+
+test "a request that somebody has overtaken isn't confirmed when they go back to it" {
+  var lamp = lamp_at(20, tolerance: 2)
+  lamp.send([80])
+  lamp.report(80, 1s)
+  lamp.report(10, 1100ms)
+  lamp.report(79, each(1200ms, 1m))
+  expect lamp.shows(79, :idle)
+}
+
 test "a device that has never reported has no value to go back to" {
   var lamp = Link(Device { id: "lamp" })
   lamp.send([80])
@@ -246,6 +264,28 @@ test "the rest of somebody else's fade doesn't undo a new request" {
   expect lamp.shows(10, :confirmed)
 }
 
+test "nor does the rest of their fade downward" {
+  var lamp = lamp_at(80)
+  lamp.report(60, 10s)
+  lamp.send([90], from: 10100ms)
+  lamp.report_unmoved([50, 40, 70], from: 10200ms)
+  lamp.report(90, 11s)
+  expect lamp.shows(90, :confirmed)
+}
+
+test "somebody else's fade only explains reports in its direction, and for one timeout" {
+  sign = each(1, -1)
+  var lamp = lamp_at(20 * sign)
+  lamp.report(40 * sign, 10s)
+  is_recent = each(true, false)
+  lamp.send([30 * sign], from: if is_recent { 12999ms } else { 13s })
+
+  is_onward = each(true, false)
+  change: Value = if is_onward { 90 * sign } else { 25 * sign }
+  lamp.report(change, 13100ms)
+  expect lamp.shows(if is_recent and is_onward { 30 * sign } else { change }, :pending)
+}
+
 test "a device's first report may be from before the request" {
   var lamp = Link(Device { id: "lamp" })
   lamp.send([80])
@@ -300,4 +340,16 @@ test "a lost request fails if the device creeps past it, to an earlier one's rou
   fan.send([11, 17])
   for step in 1..=20 { fan.report(40 - step * 2, 1s * step) }
   expect fan.shows(0, :failed)
+}
+
+test "a device that flickers around its answer doesn't keep the command in mind forever" {
+  var lamp = Link(Device { id: "lamp", tolerance: 1, reports_out_of_order: true })
+  lamp.report(20, 0s)
+  lamp.send([80])
+  for second in 1..=20 { lamp.report(79 + second % 3, 1s * second) }
+  expect lamp.shows(80, :confirmed)
+
+  // This would pass for a step of the fade, if the command were still remembered.
+  lamp.report(50, 20100ms)
+  expect lamp.shows(50, :idle)
 }

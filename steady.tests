@@ -70,10 +70,37 @@ test "a switch toggles from what it shows" {
   expect plug.toggle(5s).sends([0])
 }
 
+test "a toggle goes between the two ends of any range" {
+  low: Value = each(-30, -5, 0, 16)
+  high: Value = low + 10
+  var control = slider(low, high, [Device { id: "a" }])
+  start = each(low..=high)
+  _ = control.report("a", start, 0s)
+  (first, second) = if start == low { (high, low) } else { (low, high) }
+  expect control.toggle(1s).sends([first])
+  expect control.toggle(2s).sends([second])
+}
+
+test "a toggle ends a hold, and waits for its turn like any release" {
+  var dimmer = dimmer_at(0)
+  _ = dimmer.drag(40, 1s)
+  update = dimmer.toggle(1100ms)
+  expect update.shows(0, :pending) and update.sends([]) and not dimmer.is_held()
+  expect dimmer.tick(1200ms).sends([0])
+}
+
 test "a time that goes backward counts as the latest one" {
   var dimmer = dimmer_at(20)
   _ = dimmer.tick(10s)
   expect dimmer.release(50, 2s).wake_at == 13s
+}
+
+test "a step of a fade with an old time gets its timeout from the latest one" {
+  var dimmer = dimmer_at(20)
+  _ = dimmer.release(80, 10s)
+  _ = dimmer.tick(12s)
+  update = dimmer.report("lamp", 50, each(1s, 11s))
+  expect update.shows(80, :pending) and update.wake_at == 15s
 }
 
 test "bad input is refused, and changes nothing" {
@@ -132,6 +159,26 @@ test "a group says which device didn't take the request" {
     Member { device: "quick", reported: 20, status: :failed },
     Member { device: "slow", reported: 80, status: :confirmed },
   ]
+}
+
+test "dismissing a failure clears every device that has failed, and no other" {
+  var group = room()
+  _ = group.release(80, 1s)
+  _ = group.tick(4s)
+  _ = group.dismiss_failure(5s)
+  expect group.members().map(member => member.status) == [:idle, :pending]
+  expect group.tick(11s).shows(40, :failed)
+
+  _ = group.release(90, 20s)
+  _ = group.tick(30s)
+  expect group.members().all(member => member.status is :failed)
+  expect group.dismiss_failure(31s).shows(40, :idle)
+}
+
+test "a failure that hasn't been shown yet isn't dismissed" {
+  var dimmer = dimmer_at(20)
+  _ = dimmer.release(80, 1s)
+  expect dimmer.dismiss_failure(9s).shows(20, :failed)
 }
 
 test "a group is no longer confirmed once somebody changes one of its devices" {
