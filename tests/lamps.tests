@@ -32,6 +32,8 @@ type Lamp {
   announces_target: Bool,
   commands: Wire,
   reports: Wire,
+  // Whether somebody else has ever set it.
+  was_overridden: Bool = false,
 }
 
 fn random_lamp(id: Str, loss_percent: Int, edit rng: Rng) -> Lamp {
@@ -54,11 +56,24 @@ fn Lamp.device(self) -> Device {
   Device { id: @id, tolerance: @step / 2, reports_out_of_order: @announces_target }
 }
 
+fn Lamp.rounded(self, value: Int) -> Int { (value + @step / 2) / @step * @step }
+
+fn Lamp.aim(edit self, value: Int, now: Duration, edit rng: Rng) {
+  @target = @rounded(value)
+  if @announces_target { @reports.send(@target, now, edit rng) }
+}
+
+// Somebody else sets the lamp: at once from its own knob, or with a fade from another app.
+fn Lamp.override(edit self, value: Int, fades: Bool, now: Duration, edit rng: Rng) {
+  @was_overridden = true
+  if fades { return @aim(value, now, edit rng) }
+  @target = @rounded(value)
+  @level = @target
+  @reports.send(@level, now, edit rng)
+}
+
 fn Lamp.run(edit self, now: Duration, edit rng: Rng) {
-  while @commands.receive(now) is some(value) {
-    @target = (value + @step / 2) / @step * @step
-    if @announces_target { @reports.send(@target, now, edit rng) }
-  }
+  while @commands.receive(now) is some(value) { @aim(value, now, edit rng) }
 
   if now % @period != 0s { return }
   change = (@target - @level).clamp(-@speed, @speed)
@@ -66,33 +81,46 @@ fn Lamp.run(edit self, now: Duration, edit rng: Rng) {
   if change != 0 or @repeats_itself { @reports.send(@level, now, edit rng) }
 }
 
-fn Lamp.is_at(self, value: Int) -> Bool { (@level - value).abs() <= @step / 2 }
+fn Lamp.is_near(self, a: Int, b: Int) -> Bool { (a - b).abs() <= @step / 2 }
+
+fn Lamp.is_at(self, value: Int) -> Bool { @is_near(@level, value) }
+
+// What one report did to the control.
+data Effect { before: Update, after: Update }
 
 type Room {
   rng: Rng,
   lamps: List<Lamp>,
   control: Control,
   now: Duration = 0s,
-  wake_at: Duration? = none,
+  latest: Update,
   chosen: Int = 0,
   // Whether the control has ever left the user's value, or shown a failure.
   was_disturbed: Bool = false,
+  has_failed: Bool = false,
+  was_confirmed: Bool = false,
+  heard: List<Effect> = [],
+  // The times at which somebody else will set one of the lamps.
+  overrides: List<Duration> = [],
 }
 
-fn Room.new(seed: Int, loss_percent: Int) -> Room {
+fn Room.new(seed: Int, loss_percent: Int, max_lamps: Int = 3) -> Room {
   var rng = random.new(seed), lamps = List<Lamp>()
-  for number in 0..=rng.below(3) {
+  for number in 0..=rng.below(max_lamps) {
     lamps.push(random_lamp("lamp {number}", loss_percent, edit rng))
   }
 
   var control = steady.slider(0, 100, lamps.map(lamp => lamp.device()))
   for lamp in lamps { _ = control.report(lamp.id, lamp.level, 0s) }
-  Room { rng, lamps, control }
+  latest = control.tick(0s)
+  Room { rng, lamps, control, latest }
 }
 
 fn Room.apply(edit self, update: Update) {
   if update.value != @chosen or update.status is :failed { @was_disturbed = true }
-  @wake_at = update.wake_at
+  if update.status is :failed { @has_failed = true }
+  if update.status is :confirmed { @was_confirmed = true }
+  @latest = update
   for command in update.commands {
     for edit lamp in @lamps {
       if lamp.id == command.device { lamp.commands.send(command.value, @now, edit @rng) }
@@ -103,14 +131,26 @@ fn Room.apply(edit self, update: Update) {
 fn Room.wait(edit self, time: Duration) {
   for _ in 0..time / frame {
     @now += frame
-    if @wake_at is some(wake_at) and wake_at <= @now { @apply(@control.tick(@now)) }
+    if @latest.wake_at is some(wake_at) and wake_at <= @now { @apply(@control.tick(@now)) }
+    if @overrides.has(@now) {
+      index = @rng.below(@lamps.size)
+      @lamps[index].override(@rng.below(101), fades: @rng.below(2) == 0, @now, edit @rng)
+    }
+
     for index in 0..@lamps.size {
       @lamps[index].run(@now, edit @rng)
       while @lamps[index].reports.receive(@now) is some(value) {
-        @apply(@control.report(@lamps[index].id, value, @now))
+        update = @control.report(@lamps[index].id, value, @now)
+        @heard.push(Effect { before: @latest, after: update })
+        @apply(update)
       }
     }
   }
+}
+
+fn Room.click(edit self, value: Int) {
+  @chosen = value
+  @apply(@control.release(value, @now))
 }
 
 // Makes a few clicks and drags, with pauses and changes of direction, and waits out the slowest
@@ -130,7 +170,7 @@ fn Room.play(edit self) {
       @wait(100ms * @rng.below(7).pow(2))
     }
 
-    @apply(@control.release(@chosen, @now))
+    @click(@chosen)
     @wait(100ms * @rng.below(9).pow(2))
   }
 
@@ -164,5 +204,116 @@ test "when commands are lost, just the lamps that missed the last value end up f
     lamp = room.lamps[index]
     expect member.reported == lamp.level
     expect member.status == if lamp.is_at(room.chosen) { :confirmed } else { :failed }
+  }
+}
+
+test "whenever somebody else sets a lamp, the control ends up telling the truth" {
+  set_time_limit(120s)
+  var room = Room(each(0..1000), loss_percent: 0)
+  for _ in 0..=room.rng.below(3) { room.overrides.push(frame * (1 + room.rng.below(500))) }
+  room.play()
+  room.wait(10s)
+
+  var total = 0
+  for index, member in room.control.members() {
+    lamp = room.lamps[index]
+    expect member.reported == lamp.level
+    if not lamp.was_overridden {
+      expect member.status == :confirmed
+    } else if lamp.is_at(room.chosen) {
+      expect member.status is :confirmed | :idle
+    } else {
+      expect member.status is :failed | :idle
+    }
+
+    total += if member.status is :confirmed { room.chosen } else { lamp.level }
+  }
+
+  expect room.control.value() == (total + room.lamps.size / 2) / room.lamps.size
+}
+
+// One lamp, whose knob somebody turns during the four seconds after a click.
+type Race { room: Room, start: Int, change: Int }
+
+fn Race.new(seed: Int) -> Race {
+  var room = Room(seed, loss_percent: 0, max_lamps: 1)
+  start = room.lamps[0].level
+  room.click(room.rng.below(101))
+  room.wait(frame * room.rng.below(15).pow(2))
+  room.lamps[0].override(room.rng.below(101), fades: false, room.now, edit room.rng)
+  Race { start, change: room.lamps[0].level, room }
+}
+
+// Waits for the report of the change, and returns the Updates from just before and just after it.
+fn Race.hear_change(edit self) -> (Update, Update) {
+  number = @room.heard.size + @room.lamps[0].reports.messages.size - 1
+  while @room.heard.size <= number { @room.wait(frame) }
+  (@room.heard[number].before, @room.heard[number].after)
+}
+
+test "a change during or just after a request shows at once, unless the request could cause it" {
+  set_time_limit(120s)
+  var race = Race(each(0..1000))
+  (before, after) = race.hear_change()
+  lamp = race.room.lamps[0]
+  chosen = race.room.chosen
+
+  // The lamp may round the request, and a report may be off by as much again.
+  is_off_the_path = race.change < min(race.start, chosen) - lamp.step
+    or race.change > max(race.start, chosen) + lamp.step
+  is_after_the_answer = before.status is :confirmed
+    and not lamp.announces_target
+    and not lamp.is_near(race.start, chosen)
+    and not lamp.is_near(race.change, chosen)
+
+  if is_off_the_path or is_after_the_answer {
+    expect after.value == race.change
+    expect after.status == if before.status is :confirmed { :idle } else { :pending }
+  }
+}
+
+test "the lamp's last setter wins a race, and any change shows within a timeout" {
+  set_time_limit(120s)
+  var race = Race(each(0..1000))
+  is_command_last = not race.room.lamps[0].commands.messages.is_empty()
+  (before, _) = race.hear_change()
+  chosen = race.room.chosen
+  if is_command_last {
+    race.room.wait(50s)
+    expect not race.room.has_failed
+    expect race.room.control.value() is some(value) and race.room.lamps[0].is_near(value, chosen)
+
+    // A request that somebody overtook after it was confirmed stays closed.
+    if before.status is :pending { expect race.room.control.status() == :confirmed }
+  } else if not race.room.lamps[0].is_at(chosen) {
+    race.room.wait(race.room.lamps[0].device().timeout)
+    expect race.room.control.value() == race.change
+    expect race.room.control.status() is :failed | :idle
+    if not race.room.was_confirmed { expect race.room.control.status() == :failed }
+  }
+}
+
+test "a click in the middle of somebody else's fade takes, and doesn't fail" {
+  set_time_limit(120s)
+  var room = Room(each(0..1000), loss_percent: 0, max_lamps: 1)
+  start = room.lamps[0].level
+  room.lamps[0].override(room.rng.below(101), fades: true, room.now, edit room.rng)
+  room.wait(frame * room.rng.below(15).pow(2))
+  lamp = room.lamps[0]
+  has_seen_it_begin = room.control.value() != start
+
+  room.was_disturbed = false
+  room.click(room.rng.below(101))
+  room.wait(50s)
+  expect not room.has_failed
+  expect room.control.value() is some(value) and lamp.is_near(value, room.chosen)
+
+  // Otherwise the rest of their fade may show, as any outside change does. One that passes through
+  // the clicked value looks like an answer, followed by a new change.
+  is_plain_which_way = has_seen_it_begin and not lamp.announces_target
+  passes_through = min(start, lamp.target) - lamp.step / 2 <= room.chosen
+    and room.chosen <= max(start, lamp.target) + lamp.step / 2
+  if is_plain_which_way and not passes_through {
+    expect not room.was_disturbed and room.control.status() == :confirmed
   }
 }
