@@ -1,6 +1,6 @@
 // Checks the rules in NOTES.md from outside, under any gestures and reports, however senseless.
 
-import steady { Blend, Control, Device, Update }
+import steady { Blend, Control, Device, Update, Value }
 
 // With few values, reports often match commands.
 type Level = Int where 0 <= it <= 6
@@ -11,6 +11,7 @@ type Step =
   | press
   | drag(Level)
   | release(Level)
+  | toggle
   | let_go
   | dismiss
   | report(Which, Level)
@@ -56,6 +57,10 @@ fn Onlooker.act(edit self, step: Step) -> Update {
       @choose(value, is_release: true)
       @control.release(value, @now)
     }
+    :toggle => {
+      @choose(if (@control.value() else 0) == 0 { 6 } else { 0 }, is_release: true)
+      @control.toggle(@now)
+    }
     :let_go => @control.let_go(@now)
     :dismiss => {
       if @control.status() is :failed { @was_dismissed = true }
@@ -75,9 +80,18 @@ fn Onlooker.act(edit self, step: Step) -> Update {
 fn Onlooker.watch(edit self, step: Step) {
   value = @control.value()
   status = @control.status()
+  was_held = @control.is_held()
   update = @act(step)
+  expect @control.is_held() == match step {
+    :press | :drag(_) => true
+    :release(_) | :toggle | :let_go => false
+    :dismiss | :report(_, _) | :wait(_) => was_held
+  }
+
   if step is :drag(chosen) | :release(chosen) {
     expect update.value == chosen
+  } else if step is :toggle {
+    expect update.value == @chosen
   } else if @control.is_held() {
     expect update.value == value
   }
@@ -107,23 +121,18 @@ fn Onlooker.watch(edit self, step: Step) {
   }
 }
 
+const pair: List<Device> = [
+  Device { id: "exact", timeout: 1s },
+  Device { id: "rough", spacing: 900ms, timeout: 700ms, tolerance: 1, reports_out_of_order: true },
+]
+
 test "the rules hold whatever happens" (
   steps: List<Step>,
   blend: Blend,
   is_group: Bool,
   first: Which,
 ) {
-  var devices: List<Device> = [
-    Device { id: "exact", timeout: 1s },
-    Device {
-      id: "rough",
-      spacing: 900ms,
-      timeout: 700ms,
-      tolerance: 1,
-      reports_out_of_order: true,
-    },
-  ]
-
+  var devices = pair
   devices.swap(0, first)
   if not is_group { devices.truncate(1) }
   var onlooker = Onlooker {
@@ -149,5 +158,74 @@ test "the rules hold whatever happens" (
     }
 
     if not is_group and onlooker.control.value() is some(value) { expect record.is_near(value) }
+  }
+}
+
+// The tests below tell two controls the same story in different terms, so they need no opinion on
+// what a report means.
+
+// Takes a step in which each level stands for `origin + sign * level`.
+fn take_step(
+  edit control: Control,
+  step: Step,
+  now: Duration,
+  origin: Int = 0,
+  sign: Int = 1,
+) -> Update {
+  match step {
+    :press => control.press(now)
+    :drag(level) => control.drag(origin + sign * level, now)
+    :release(level) => control.release(origin + sign * level, now)
+    :toggle => control.toggle(now)
+    :let_go => control.let_go(now)
+    :dismiss => control.dismiss_failure(now)
+    :report(which, level) => control.report(pair[which].id, origin + sign * level, now)
+    :wait(_) => control.tick(now)
+  }
+}
+
+fn expect_alike(plain: Update, other: Update, origin: Int, sign: Int) {
+  expect other.value.map(value => Int(value)) == plain.value.map(value => origin + sign * value)
+  expect other.commands.map(command => (command.device, Int(command.value)))
+    == plain.commands.map(command => (command.device, origin + sign * command.value))
+  expect other.status == plain.status and other.is_mixed == plain.is_mixed
+  expect other.wake_at == plain.wake_at
+}
+
+test "it makes no difference where the range lies" (steps: List<Step>, blend: Blend) {
+  origin: Value = each(-2_147_483_648, -3, 16, 2_147_483_641)
+  var plain = steady.slider(0, 6, pair, blend)
+  var moved = steady.slider(origin, origin + 6, pair, blend)
+  var now = 0s
+  for step in steps {
+    if step is :wait(tenths) { now += 100ms * tenths }
+    expected = take_step(edit plain, step, now)
+    expect_alike(expected, take_step(edit moved, step, now, origin), origin, sign: 1)
+  }
+}
+
+test "apart from toggles, down is treated just like up" (steps: List<Step>) {
+  var plain = steady.slider(0, 6, pair, :highest), mirrored = steady.slider(0, 6, pair, :lowest)
+  var now = 0s
+  for step in steps.filter(step => step is not :toggle) {
+    if step is :wait(tenths) { now += 100ms * tenths }
+    expected = take_step(edit plain, step, now)
+    expect_alike(expected, take_step(edit mirrored, step, now, 6, -1), origin: 6, sign: -1)
+  }
+}
+
+test "a call with an old time does just what it would at the latest one" (
+  steps: List<(Step, Tenths)>,
+) {
+  var punctual = steady.slider(0, 6, pair), late = copy punctual
+  var now = 0s
+  for index, (step, age) in steps {
+    var stamp = if index == 0 { now } else { now - 100ms * age }
+    if step is :wait(tenths) {
+      now += 100ms * tenths
+      stamp = now
+    }
+
+    expect take_step(edit late, step, stamp) == take_step(edit punctual, step, now)
   }
 }
