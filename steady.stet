@@ -83,6 +83,12 @@ pub type Control {
   grip: Grip = :free,
   clock: Duration? = none,
 }
+  claim every pub method { keeps_its_setup(old self, self) }
+
+  // Only a gesture takes hold of the control, moves it in the hand or lets it go.
+  claim every pub method except [press, drag, release, toggle, let_go] {
+    @is_held() == (old self).is_held() and (not @is_held() or @value() == (old self).value())
+  }
 
 // Makes a control whose values run from low to high, inclusive. Each request goes to every member.
 export fn slider(low: Value, high: Value, members: [Device], blend: Blend = :average) -> Control
@@ -133,6 +139,7 @@ export fn Control.drag(edit self, value: Int, now: Duration) -> Update fails Inp
 export fn Control.release(edit self, value: Int, now: Duration) -> Update fails InputError {
   claim fails == not (@low <= value <= @high)
   claim if fails { identical(self, old self) }
+  claim if succeeds { not @is_held() }
   claim if succeeds {
     every link in @links { is_sent_or_queued(value, link, result.commands) }
   }
@@ -142,6 +149,11 @@ export fn Control.release(edit self, value: Int, now: Duration) -> Update fails 
 
 // Releases the control at its low end if it's above that, and otherwise at its high end.
 export fn Control.toggle(edit self, now: Duration) -> Update {
+  claim not @is_held()
+  claim every link in @links {
+    is_sent_or_queued(other_end(old self), link, result.commands)
+  }
+
   is_on = @value() is some(value) and value > @low
   @release_at(if is_on { @low } else { @high }, now)
 }
@@ -149,6 +161,7 @@ export fn Control.toggle(edit self, now: Duration) -> Update {
 // Ends a hold without choosing a value, as when the pointer is lost. What was dragged to stands.
 export fn Control.let_go(edit self, now: Duration) -> Update {
   claim loses_nothing(old @links, @links, result.commands)
+  claim not @is_held()
 
   @grip = :free
   @tick(now)
@@ -179,6 +192,10 @@ export fn Control.report(edit self, device: Str, value: Int, now: Duration) -> U
 // Clears a failure that the user has seen. A new request or a late confirmation clears it too.
 export fn Control.dismiss_failure(edit self, now: Duration) -> Update {
   claim loses_nothing(old @links, @links, result.commands)
+  claim if (old self).is_held() { result.value == (old self).value() }
+  claim every i, before in old @links {
+    if before.status() is :failed { @links[i].status() is :idle }
+  }
 
   for edit link in @links { link.dismiss_failure() }
   @tick(now)
@@ -258,6 +275,10 @@ fn advance(edit all: List<Link>, now: Duration) -> List<Command> {
   claim loses_nothing(old all, all, result)
   claim sends_just_what_is_due(old all, all, result, now)
   claim every i, before in old all {
+    before.status() is :pending or all[i].status() == before.status()
+  }
+
+  claim every i, before in old all {
     if before.is_overdue(now) {
       all[i].status() is :failed and all[i].reported == before.reported
     }
@@ -275,6 +296,18 @@ fn advance(edit all: List<Link>, now: Duration) -> List<Command> {
 }
 
 // The claims above are written in these terms.
+
+spec fn keeps_its_setup(before: Control, after: Control) -> Bool {
+  after.low == before.low
+    and after.high == before.high
+    and after.blend == before.blend
+    and after.links.size == before.links.size
+    and every i, link in before.links { after.links[i].device == link.device }
+}
+
+spec fn other_end(control: Control) -> Value {
+  if (control.value() else control.low) <= control.low { control.high } else { control.low }
+}
 
 spec fn has_command(commands: [Command], link: Link, value: Int) -> Bool {
   any command in commands { command.device == link.device.id and command.value == value }
