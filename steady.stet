@@ -85,6 +85,7 @@ pub type Control {
   grip: Grip = :free,
   clock: Duration? = none,
 }
+  claim has_distinct_ids(@links)
   claim every pub method { keeps_its_setup(old self, self) }
 
   // Only a gesture takes hold of the control, moves it in the hand or lets it go.
@@ -117,6 +118,7 @@ export fn on_off(members: [Device], blend: Blend = :highest) -> Control fails Se
 
 // The user has touched the control. It stays where it is until they move it or let go.
 export fn Control.press(edit self, now: Duration) -> Update {
+  claim keeps_the_rules(old self, self, none, now, result)
   claim @is_held() and result.value == (old self).value()
   claim loses_nothing(old @links, @links, result.commands)
 
@@ -128,6 +130,9 @@ export fn Control.press(edit self, now: Duration) -> Update {
 export fn Control.drag(edit self, value: Int, now: Duration) -> Update fails InputError {
   claim fails == not (@low <= value <= @high)
   claim if succeeds { @is_held() and result.value == value } else { identical(self, old self) }
+  claim if succeeds {
+    keeps_the_rules(old self, self, moved_to(old self, value), now, result)
+  }
 
   chosen = @checked(value)
 
@@ -141,7 +146,10 @@ export fn Control.drag(edit self, value: Int, now: Duration) -> Update fails Inp
 export fn Control.release(edit self, value: Int, now: Duration) -> Update fails InputError {
   claim fails == not (@low <= value <= @high)
   claim if fails { identical(self, old self) }
-  claim if succeeds { not @is_held() }
+  claim if succeeds {
+    keeps_the_rules(old self, self, value, now, result) and not @is_held()
+  }
+
   claim if succeeds {
     every link in @links { is_sent_or_queued(value, link, result.commands) }
   }
@@ -151,7 +159,7 @@ export fn Control.release(edit self, value: Int, now: Duration) -> Update fails 
 
 // Releases the control at its low end if it's above that, and otherwise at its high end.
 export fn Control.toggle(edit self, now: Duration) -> Update {
-  claim not @is_held()
+  claim keeps_the_rules(old self, self, other_end(old self), now, result) and not @is_held()
   claim every link in @links {
     is_sent_or_queued(other_end(old self), link, result.commands)
   }
@@ -162,8 +170,8 @@ export fn Control.toggle(edit self, now: Duration) -> Update {
 
 // Ends a hold without choosing a value, as when the pointer is lost. What was dragged to stands.
 export fn Control.let_go(edit self, now: Duration) -> Update {
+  claim keeps_the_rules(old self, self, none, now, result) and not @is_held()
   claim loses_nothing(old @links, @links, result.commands)
-  claim not @is_held()
 
   @grip = :free
   @tick(now)
@@ -173,6 +181,7 @@ export fn Control.let_go(edit self, now: Duration) -> Update {
 export fn Control.report(edit self, device: Str, value: Int, now: Duration) -> Update
     fails InputError {
   claim succeeds == (@low <= value <= @high and (old @links).any(link => link.device.id == device))
+  claim if succeeds { keeps_the_rules(old self, self, none, now, result) }
   claim if succeeds {
     loses_nothing(old @links, @links, result.commands)
   } else {
@@ -193,6 +202,7 @@ export fn Control.report(edit self, device: Str, value: Int, now: Duration) -> U
 
 // Clears a failure that the user has seen. A new request or a late confirmation clears it too.
 export fn Control.dismiss_failure(edit self, now: Duration) -> Update {
+  claim keeps_the_rules(old self, self, none, now, result)
   claim loses_nothing(old @links, @links, result.commands)
   claim if (old self).is_held() { result.value == (old self).value() }
   claim every i, before in old @links {
@@ -205,12 +215,12 @@ export fn Control.dismiss_failure(edit self, now: Duration) -> Update {
 
 // Lets time pass. Call it at the last Update's `wake_at`. Calling it more often does no harm.
 export fn Control.tick(edit self, now: Duration) -> Update {
-  spec moment = (old self).time_at(now)
+  spec moment = latest_time(old self, now)
 
+  claim keeps_the_rules(old self, self, none, now, result)
   claim @grip == old @grip and result.value == @value() and result.status == @status()
   claim if (old self).is_held() { result.value == (old self).value() }
   claim loses_nothing(old @links, @links, result.commands)
-  claim sends_just_what_is_due(old @links, @links, result.commands, moment)
 
   // A request that was never confirmed gives way to the last report, and is marked as failed.
   claim every i, before in old @links {
@@ -254,6 +264,7 @@ export fn Control.members(self) -> List<Member> {
 export fn Control.is_held(self) -> Bool { @grip is :held(_) }
 
 fn Control.release_at(edit self, value: Value, now: Duration) -> Update {
+  claim keeps_the_rules(old self, self, value, now, result) and not @is_held()
   claim every link in @links { is_sent_or_queued(value, link, result.commands) }
 
   // This is sent even if a drag has just sent the same value, since that may have been lost.
@@ -275,7 +286,8 @@ fn Control.time_at(self, now: Duration) -> Duration { max(now, @clock else now) 
 // Brings every device up to this time, and returns the commands whose turn has come.
 fn advance(edit all: List<Link>, now: Duration) -> List<Command> {
   claim loses_nothing(old all, all, result)
-  claim sends_just_what_is_due(old all, all, result, now)
+  claim sends_just_what_is_due(old all, all, none, result, now)
+  claim if has_distinct_ids(old all) { has_one_for_each_device(result) }
   claim every i, before in old all {
     before.status() is :pending or all[i].status() == before.status()
   }
