@@ -27,6 +27,11 @@ pub type Link {
     @reported is some(reported) and @device.agrees(reported, request.value)
   }
 
+  // Nor is it failed while that report agrees.
+  claim if @sent is some(request) and request.stage is :failed and @reported is some(reported) {
+    not @device.agrees(reported, request.value)
+  }
+
 pub fn Link.new(take device: Device) -> Link { Link { device, trail: Trail() } }
 
 pub fn Link.status(self) -> Status {

@@ -2,19 +2,31 @@
 
 part of steady
 
-// What's true of every call that returns an Update, so a new one has to claim this too. `choice` is
-// the value that the user chose in this call, if any.
+// What a call tells the control, apart from the time and whether it's held.
+spec type Input = nothing | choice(Value) | report(Text, Value) | dismissal
+
+// What's true of every call that returns an Update, so a new one has to claim this too.
 spec fn keeps_the_rules(
   before: Control,
   after: Control,
-  choice: Value?,
+  input: Input,
   now: Duration,
   update: Update,
 ) -> Bool {
   time = latest_time(before, now)
   after.clock == time
-    and sends_just_what_is_due(before.links, after.links, choice, update.commands, time)
+    and sends_just_what_is_due(before.links, after.links, choice_in(input), update.commands, time)
     and has_one_for_each_device(update.commands)
+    and (every i, link in before.links { follows_its_request(link, after.links[i], input, time) })
+    and wakes_in_time(after.links, update.wake_at, time)
+}
+
+spec fn choice_in(input: Input) -> Value? {
+  if input is :choice(value) { value } else { none }
+}
+
+spec fn report_in(input: Input, link: Link) -> Value? {
+  if input is :report(id, value) and id == link.device.id { value } else { none }
 }
 
 spec fn latest_time(control: Control, now: Duration) -> Duration {
@@ -22,8 +34,8 @@ spec fn latest_time(control: Control, now: Duration) -> Duration {
 }
 
 // A drag chooses its value, unless the control is already held there.
-spec fn moved_to(control: Control, value: Value) -> Value? {
-  if control.is_held() and control.value() == value { none } else { value }
+spec fn drag_to(control: Control, value: Value) -> Input {
+  if control.is_held() and control.value() == value { :nothing } else { :choice(value) }
 }
 
 spec fn keeps_its_setup(before: Control, after: Control) -> Bool {
@@ -103,4 +115,102 @@ spec fn has_one_for_each_device(commands: [Command]) -> Bool {
   every i, command in commands {
     every j in 0..i { commands[j].device != command.device }
   }
+}
+
+// What one call does to one device's request.
+spec fn follows_its_request(before: Link, after: Link, input: Input, now: Duration) -> Bool {
+  heard = report_in(input, before)
+  newest = choice_in(input) else before.queued
+  after.reported == (heard else before.reported)
+    and if newest is some(value) {
+      if before.is_ready(now) {
+        has_just_sent(after, value, now)
+      } else {
+        after.status() is :pending
+      }
+    } else if before.sent is some(request) {
+      keeps_its_deadline(request, after, heard, now)
+        and has_the_right_status(before, request, after, input, now)
+    } else {
+      after.status() is :idle
+    }
+}
+
+// A command gets one timeout to be answered in, unless the device is there already.
+spec fn has_just_sent(link: Link, value: Value, now: Duration) -> Bool {
+  link.sent is some(request)
+    and request.value == value
+    and request.deadline == now + link.device.timeout
+    and link.status() is :pending | :confirmed
+}
+
+// Only the device's own report can move a deadline, to one timeout later. No wait goes past it.
+spec fn keeps_its_deadline(before: Request, after: Link, heard: Value?, now: Duration) -> Bool {
+  after.sent is some(request)
+    and request.value == before.value
+    and (request.deadline == before.deadline
+      or (heard is not none and request.deadline == now + after.device.timeout))
+    and (after.status() is not :pending or now < request.deadline)
+}
+
+spec fn has_the_right_status(
+  before: Link,
+  request: Request,
+  after: Link,
+  input: Input,
+  now: Duration,
+) -> Bool {
+  is_late = now >= request.deadline
+  has_news = report_in(input, before) is not none
+  is_there = after.is_at(request.value)
+  status = after.status()
+  match before.status() {
+    // A request that was dismissed or overtaken never comes back.
+    :idle => status is :idle
+    :failed => status
+      == if input is :dismissal { :idle } else if is_there { :confirmed } else { :failed }
+    // Whether it was an echo or somebody else that took the device away is left open.
+    :confirmed => if is_there { status is :confirmed } else { is_late or status is not :failed }
+    :pending => if not is_late {
+      status is :pending or (status is :confirmed and has_news)
+    } else if is_there {
+      status is :confirmed
+    } else {
+      // If the device was there in time, then the request was confirmed before this report.
+      status is :failed or before.is_at(request.value)
+    }
+  }
+}
+
+// The caller is woken just when the first queued value or deadline is due, and never in a spin.
+spec fn wakes_in_time(all: [Link], wake_at: Duration?, now: Duration) -> Bool {
+  if wake_at is some(wake) {
+    (every link in all {
+      link.status() is not :pending or (due_at(link) is some(due) and wake <= due)
+    })
+      and (any link in all { link.status() is :pending and due_at(link) == wake })
+      and (now < wake or is_end_of_time(now))
+  } else {
+    every link in all { link.status() is not :pending }
+  }
+}
+
+spec fn due_at(link: Link) -> Duration? {
+  request = try link.sent
+  if link.queued is none { request.deadline } else { request.sent_at + link.device.spacing }
+}
+
+// Durations stop at about 36,000 years.
+spec fn is_end_of_time(now: Duration) -> Bool { now + 1us == now }
+
+// A dismissal closes a failed request, and touches nothing else.
+spec fn is_dismissed(before: Link, after: Link) -> Bool {
+  after.device == before.device
+    and after.reported == before.reported
+    and after.queued == before.queued
+    and if before.sent is some(request) and request.stage is :failed {
+      after.sent == Request { ..request, stage: :closed }
+    } else {
+      after.sent == before.sent
+    }
 }

@@ -13,7 +13,7 @@ part rules
 
 import ./devices
 import ./groups
-import ./links { Link }
+import ./links { Link, Request }
 
 must not panic
 
@@ -86,6 +86,7 @@ pub type Control {
   clock: Duration? = none,
 }
   claim has_distinct_ids(@links)
+  claim every link in @links { link.device.timeout > 0s }
   claim every pub method { keeps_its_setup(old self, self) }
 
   // Only a gesture takes hold of the control, moves it in the hand or lets it go.
@@ -118,7 +119,7 @@ export fn on_off(members: [Device], blend: Blend = :highest) -> Control fails Se
 
 // The user has touched the control. It stays where it is until they move it or let go.
 export fn Control.press(edit self, now: Duration) -> Update {
-  claim keeps_the_rules(old self, self, none, now, result)
+  claim keeps_the_rules(old self, self, :nothing, now, result)
   claim @is_held() and result.value == (old self).value()
   claim loses_nothing(old @links, @links, result.commands)
 
@@ -131,7 +132,7 @@ export fn Control.drag(edit self, value: Int, now: Duration) -> Update fails Inp
   claim fails == not (@low <= value <= @high)
   claim if succeeds { @is_held() and result.value == value } else { identical(self, old self) }
   claim if succeeds {
-    keeps_the_rules(old self, self, moved_to(old self, value), now, result)
+    keeps_the_rules(old self, self, drag_to(old self, value), now, result)
   }
 
   chosen = @checked(value)
@@ -147,7 +148,7 @@ export fn Control.release(edit self, value: Int, now: Duration) -> Update fails 
   claim fails == not (@low <= value <= @high)
   claim if fails { identical(self, old self) }
   claim if succeeds {
-    keeps_the_rules(old self, self, value, now, result) and not @is_held()
+    keeps_the_rules(old self, self, :choice(value), now, result) and not @is_held()
   }
 
   claim if succeeds {
@@ -159,7 +160,8 @@ export fn Control.release(edit self, value: Int, now: Duration) -> Update fails 
 
 // Releases the control at its low end if it's above that, and otherwise at its high end.
 export fn Control.toggle(edit self, now: Duration) -> Update {
-  claim keeps_the_rules(old self, self, other_end(old self), now, result) and not @is_held()
+  claim keeps_the_rules(old self, self, :choice(other_end(old self)), now, result)
+    and not @is_held()
   claim every link in @links {
     is_sent_or_queued(other_end(old self), link, result.commands)
   }
@@ -170,7 +172,7 @@ export fn Control.toggle(edit self, now: Duration) -> Update {
 
 // Ends a hold without choosing a value, as when the pointer is lost. What was dragged to stands.
 export fn Control.let_go(edit self, now: Duration) -> Update {
-  claim keeps_the_rules(old self, self, none, now, result) and not @is_held()
+  claim keeps_the_rules(old self, self, :nothing, now, result) and not @is_held()
   claim loses_nothing(old @links, @links, result.commands)
 
   @grip = :free
@@ -181,7 +183,10 @@ export fn Control.let_go(edit self, now: Duration) -> Update {
 export fn Control.report(edit self, device: Str, value: Int, now: Duration) -> Update
     fails InputError {
   claim succeeds == (@low <= value <= @high and (old @links).any(link => link.device.id == device))
-  claim if succeeds { keeps_the_rules(old self, self, none, now, result) }
+  claim if succeeds {
+    keeps_the_rules(old self, self, :report(device, value), now, result)
+  }
+
   claim if succeeds {
     loses_nothing(old @links, @links, result.commands)
   } else {
@@ -202,7 +207,7 @@ export fn Control.report(edit self, device: Str, value: Int, now: Duration) -> U
 
 // Clears a failure that the user has seen. A new request or a late confirmation clears it too.
 export fn Control.dismiss_failure(edit self, now: Duration) -> Update {
-  claim keeps_the_rules(old self, self, none, now, result)
+  claim keeps_the_rules(old self, self, :dismissal, now, result)
   claim loses_nothing(old @links, @links, result.commands)
   claim if (old self).is_held() { result.value == (old self).value() }
   claim every i, before in old @links {
@@ -210,6 +215,7 @@ export fn Control.dismiss_failure(edit self, now: Duration) -> Update {
   }
 
   for edit link in @links { link.dismiss_failure() }
+  prove every i, before in old @links { is_dismissed(before, @links[i]) }
   @tick(now)
 }
 
@@ -217,7 +223,7 @@ export fn Control.dismiss_failure(edit self, now: Duration) -> Update {
 export fn Control.tick(edit self, now: Duration) -> Update {
   spec moment = latest_time(old self, now)
 
-  claim keeps_the_rules(old self, self, none, now, result)
+  claim keeps_the_rules(old self, self, :nothing, now, result)
   claim @grip == old @grip and result.value == @value() and result.status == @status()
   claim if (old self).is_held() { result.value == (old self).value() }
   claim loses_nothing(old @links, @links, result.commands)
@@ -264,7 +270,7 @@ export fn Control.members(self) -> List<Member> {
 export fn Control.is_held(self) -> Bool { @grip is :held(_) }
 
 fn Control.release_at(edit self, value: Value, now: Duration) -> Update {
-  claim keeps_the_rules(old self, self, value, now, result) and not @is_held()
+  claim keeps_the_rules(old self, self, :choice(value), now, result) and not @is_held()
   claim every link in @links { is_sent_or_queued(value, link, result.commands) }
 
   // This is sent even if a drag has just sent the same value, since that may have been lost.
@@ -288,9 +294,7 @@ fn advance(edit all: List<Link>, now: Duration) -> List<Command> {
   claim loses_nothing(old all, all, result)
   claim sends_just_what_is_due(old all, all, none, result, now)
   claim if has_distinct_ids(old all) { has_one_for_each_device(result) }
-  claim every i, before in old all {
-    before.status() is :pending or all[i].status() == before.status()
-  }
+  claim every i, before in old all { follows_its_request(before, all[i], :nothing, now) }
 
   claim every i, before in old all {
     if before.is_overdue(now) {
