@@ -9,6 +9,8 @@ pub type Blend = average | highest | lowest
 
 // Devices that have no value are left out.
 pub fn blended_value(links: [Link], blend: Blend) -> Value? {
+  claim is_blend(result, links, blend)
+
   values = links.filter_map(link => link.shown())
   match blend {
     :average => average(values)
@@ -19,6 +21,8 @@ pub fn blended_value(links: [Link], blend: Blend) -> Value? {
 
 // A failure comes first, so that it's marked at the moment when its device's value gives way.
 pub fn overall_status(links: [Link]) -> Status {
+  claim sums_up(result, links)
+
   if links.any(link => link.status() is :failed) { return :failed }
   if links.any(link => link.status() is :pending) { return :pending }
   if links.all(link => link.status() is :confirmed) { :confirmed } else { :idle }
@@ -31,11 +35,52 @@ pub fn is_mixed(links: [Link]) -> Bool {
 pub fn first_wake(links: [Link]) -> Duration? { links.filter_map(link => link.wake_at()).min() }
 
 fn average(values: [Value]) -> Value? {
+  claim (result is none) == values.is_empty()
+  claim if result is some(mean) {
+    is_rounded_mean(mean, values.sum(), values.size)
+      and (any value in values { value <= mean })
+      and any value in values { value >= mean }
+  }
+
   if values.is_empty() { return none }
   count: i128 = values.size
   var total: i128 = 0
   for value in values { total += value }
   Int((total + count / 2).floor_div(count))
+}
+
+// The claims about a control's value and status are written in these terms.
+
+// A device whose request has failed, or that has none, counts as whatever it last reported.
+spec fn share_of(link: Link) -> Value? {
+  if link.status() is :failed | :idle { link.reported } else { link.shown() }
+}
+
+pub spec fn is_blend(blended: Value?, links: [Link], blend: Blend) -> Bool {
+  shares = links.filter_map(link => share_of(link))
+  value = blended else return shares.is_empty()
+  (any share in shares { share <= value })
+    and (any share in shares { share >= value })
+    and match blend {
+      :average => is_rounded_mean(value, shares.sum(), shares.size)
+      :highest => every share in shares { share <= value }
+      :lowest => every share in shares { share >= value }
+    }
+}
+
+spec fn is_rounded_mean(mean: Int, total: Int, count: Int) -> Bool {
+  -count < 2 * (mean * count - total) <= count
+}
+
+pub spec fn sums_up(status: Status, links: [Link]) -> Bool {
+  match status {
+    :failed => any link in links { link.status() is :failed }
+    :pending => (any link in links { link.status() is :pending })
+      and every link in links { link.status() is not :failed }
+    :idle => (any link in links { link.status() is :idle })
+      and every link in links { link.status() is :idle | :confirmed }
+    :confirmed => every link in links { link.status() is :confirmed }
+  }
 }
 
 expect average([]) is none

@@ -19,6 +19,11 @@ spec fn keeps_the_rules(
     and has_one_for_each_device(update.commands)
     and (every i, link in before.links { follows_its_request(link, after.links[i], input, time) })
     and wakes_in_time(after.links, update.wake_at, time)
+    and update.value == after.value()
+    and update.status == after.status()
+    and groups.sums_up(update.status, after.links)
+    and (after.is_held() or groups.is_blend(update.value, after.links, after.blend))
+    and (choice_in(input) is none or update.value == choice_in(input))
 }
 
 spec fn choice_in(input: Input) -> Value? {
@@ -123,14 +128,11 @@ spec fn follows_its_request(before: Link, after: Link, input: Input, now: Durati
   newest = choice_in(input) else before.queued
   after.reported == (heard else before.reported)
     and if newest is some(value) {
-      if before.is_ready(now) {
-        has_just_sent(after, value, now)
-      } else {
-        after.status() is :pending
-      }
+      after.shown() == value and (not before.is_ready(now) or has_just_sent(after, value, now))
     } else if before.sent is some(request) {
       keeps_its_deadline(request, after, heard, now)
         and has_the_right_status(before, request, after, input, now)
+        and (heard is not none or now >= request.deadline or after.shown() == before.shown())
     } else {
       after.status() is :idle
     }
@@ -213,4 +215,12 @@ spec fn is_dismissed(before: Link, after: Link) -> Bool {
     } else {
       after.sent == before.sent
     }
+}
+
+// A request replaces the queued value, and touches nothing else.
+spec fn is_requested(before: Link, after: Link, value: Value) -> Bool {
+  after.device == before.device
+    and after.reported == before.reported
+    and after.queued == value
+    and after.sent == before.sent
 }

@@ -85,7 +85,7 @@ pub type Control {
   grip: Grip = :free,
   clock: Duration? = none,
 }
-  claim has_distinct_ids(@links)
+  claim not @links.is_empty() and has_distinct_ids(@links)
   claim every link in @links { link.device.timeout > 0s }
   claim every pub method { keeps_its_setup(old self, self) }
 
@@ -235,6 +235,10 @@ export fn Control.tick(edit self, now: Duration) -> Update {
     }
   }
 
+  claim if old @links is [only] and only.is_overdue(moment) and not @is_held() {
+    result.value == only.reported
+  }
+
   time = @time_at(now)
   @clock = time
   commands = advance(edit @links, time)
@@ -260,6 +264,11 @@ export fn Control.status(self) -> Status { groups.overall_status(@links) }
 
 // Lists the devices in the order that they were given, so that you can say which of them failed.
 export fn Control.members(self) -> List<Member> {
+  claim result.size == @links.size
+  claim every i, link in @links {
+    result[i] == Member { device: link.device.id, reported: link.reported, status: link.status() }
+  }
+
   @links.map(link => Member {
     device: link.device.id,
     reported: link.reported,
@@ -279,6 +288,9 @@ fn Control.release_at(edit self, value: Value, now: Duration) -> Update {
 }
 
 fn Control.request(edit self, value: Value) {
+  claim identical(self, Control { ..old self, links: @links }) and @links.size == (old @links).size
+  claim every i, before in old @links { is_requested(before, @links[i], value) }
+
   for edit link in @links { link.request(value) }
 }
 
