@@ -224,3 +224,33 @@ spec fn is_requested(before: Link, after: Link, value: Value) -> Bool {
     and after.queued == value
     and after.sent == before.sent
 }
+
+spec fn is_valid_setup(low: Value, high: Value, members: [Device]) -> Bool {
+  low < high and not members.is_empty() and every i, member in members {
+    member.spacing >= 0s
+      and member.timeout > 0s
+      and member.tolerance < high - low
+      and every j in 0..i { members[j].id != member.id }
+  }
+}
+
+spec fn is_fresh(
+  control: Control,
+  low: Value,
+  high: Value,
+  members: [Device],
+  blend: Blend,
+) -> Bool {
+  control.low == low
+    and control.high == high
+    and control.blend == blend
+    and control.clock is none
+    and not control.is_held()
+    and control.links.size == members.size
+    and every i, link in control.links {
+      link.device == members[i]
+        and link.reported is none
+        and link.queued is none
+        and link.sent is none
+    }
+}

@@ -9,7 +9,7 @@
 
 pub module
 
-part rules
+part rules, sessions
 
 import ./devices
 import ./groups
@@ -97,11 +97,18 @@ pub type Control {
 // Makes a control whose values run from low to high, inclusive. Each request goes to every member.
 export fn slider(low: Value, high: Value, members: [Device], blend: Blend = :average) -> Control
     fails SetupError {
+  claim succeeds == is_valid_setup(low, high, members)
+  claim if succeeds { is_fresh(result, low, high, members, blend) }
+
   if low >= high { fail :empty_range }
   if members.is_empty() { fail :no_devices }
 
   var ids = Set<Text>()
-  for member in members {
+  for done, member in members {
+    invariant every id in ids {
+      any earlier in members[..done] { earlier.id == id }
+    }
+
     if ids.has(member.id) { fail :duplicate_device(member.id) }
     if member.spacing < 0s { fail :negative_spacing(member.id) }
     if member.timeout <= 0s { fail :timeout_not_positive(member.id) }

@@ -1,0 +1,149 @@
+// Rules about whole sessions, proved of functions that act as a caller would. They judge by the
+// Updates that come back, so a slip in the terms of rules.stet can't make them true. Nothing calls
+// them.
+
+part of steady
+
+type Call = press | drag(Int) | release(Int) | toggle | let_go | report(Text, Int) | dismiss | tick
+
+// However long the session, a device is only sent the user's newest value, and never too soon.
+fn is_never_flooded_or_misled(
+  low: Value,
+  high: Value,
+  members: [Device],
+  blend: Blend,
+  which: Size,
+  calls: [(Call, Duration)],
+) -> Bool {
+  claim result
+
+  device = members.get(which) else return true
+  var control = slider(low, high, members, blend) catch _ { return true }
+  var clock: Duration? = none, sent_at: Duration? = none, chosen: Value? = none
+  for (call, now) in calls {
+    invariant control.clock == clock and which < control.links.size
+    invariant control.links[which].device == device
+      and control.links[which].last_sent_at() == sent_at
+    invariant control.links[which].queued is none or control.links[which].queued == chosen
+
+    held_at = if control.is_held() { control.value() } else { none }
+    update = make_call(edit control, call, now) catch _ { continue }
+    time = max(now, clock else now)
+    clock = time
+    if call is :release(_) | :toggle or (call is :drag(_) and update.value != held_at) {
+      chosen = update.value
+    }
+
+    if update.commands.first_where(command => command.device == device.id) is some(command) {
+      if command.value != chosen { return false }
+      if sent_at is some(last) and time < last + device.spacing { return false }
+      sent_at = time
+    }
+  }
+
+  true
+}
+
+fn make_call(edit control: Control, call: Call, now: Duration) -> Update fails InputError {
+  claim keeps_its_setup(old control, control)
+  claim if succeeds {
+    keeps_the_rules(old control, control, input_of(old control, call), now, result)
+  } else {
+    identical(control, old control)
+  }
+
+  match call {
+    :press => control.press(now)
+    :drag(value) => control.drag(value, now)
+    :release(value) => control.release(value, now)
+    :toggle => control.toggle(now)
+    :let_go => control.let_go(now)
+    :report(device, value) => control.report(device, value, now)
+    :dismiss => control.dismiss_failure(now)
+    :tick => control.tick(now)
+  }
+}
+
+spec fn input_of(control: Control, call: Call) -> Input {
+  match call {
+    :press | :let_go | :tick => :nothing
+    :drag(value) => drag_to(control, Value.of(value) else 0)
+    :release(value) => :choice(Value.of(value) else 0)
+    :toggle => :choice(other_end(control))
+    :report(device, value) => :report(device, Value.of(value) else 0)
+    :dismiss => :dismissal
+  }
+}
+
+// After a release in any state, a caller who only ticks at each `wake_at` sends the value to every
+// device, and comes to rest within two ticks for each. A silent device that's elsewhere has then
+// failed.
+fn is_seen_through(edit control: Control, which: Size, value: Int, now: Duration) -> Bool {
+  claim result
+
+  member = control.members().get(which) else return true
+  tolerance = control.links[which].device.tolerance
+  var update = control.release(value, now) catch _ { return true }
+  var was_sent =
+    update.commands.any(command => command.device == member.device and command.value == value)
+  max_ticks = 2 * control.links.size
+  for ticks in 0..max_ticks {
+    invariant total_ticks_left(control.links) <= max_ticks - ticks
+    invariant which < control.links.size and not control.is_held()
+    invariant control.links[which].device.id == member.device
+      and control.links[which].device.tolerance == tolerance
+    invariant control.links[which].reported == member.reported
+    invariant control.clock is some(time) and wakes_in_time(control.links, update.wake_at, time)
+    invariant update.status == control.status()
+    invariant is_underway(control.links[which], value, was_sent)
+
+    wake_at = update.wake_at else break
+    spec before = control.links
+    update = control.tick(wake_at)
+    proof gets_nearer_to_rest(before, control.links)
+    if update.commands.any(command => command.device == member.device and command.value == value) {
+      was_sent = true
+    }
+  }
+
+  is_there =
+    member.reported is some(reported) and value - tolerance <= reported <= value + tolerance
+  is_at_rest = update.wake_at is none and update.status is not :pending
+  was_sent and is_at_rest and (is_there or update.status is :failed)
+}
+
+spec fn ticks_left(link: Link) -> Int {
+  if link.queued is not none { 2 } else if link.status() is :pending { 1 } else { 0 }
+}
+
+spec fn total_ticks_left(all: [Link]) -> Int {
+  claim 0 <= result <= 2 * all.size
+  claim every link in all { ticks_left(link) <= result }
+
+  all.sum(link => ticks_left(link))
+}
+
+spec fn is_underway(link: Link, value: Int, was_sent: Bool) -> Bool {
+  if link.queued is some(queued) {
+    queued == value
+  } else {
+    was_sent
+      and link.sent is some(request)
+      and request.value == value
+      and link.status() is not :idle
+  }
+}
+
+proof fn gets_nearer_to_rest(before: [Link], after: [Link]) {
+  require after.size == before.size
+  require every i, link in before { ticks_left(after[i]) <= ticks_left(link) }
+
+  claim total_ticks_left(after) <= total_ticks_left(before)
+  claim if any i in 0..before.size { ticks_left(after[i]) < ticks_left(before[i]) } {
+    total_ticks_left(after) < total_ticks_left(before)
+  }
+
+  if before.size > 0 {
+    gets_nearer_to_rest(before[..before.size - 1], after[..after.size - 1])
+  }
+}
