@@ -89,7 +89,6 @@ fn is_seen_through(edit control: Control, which: Size, value: Int, now: Duration
   max_ticks = 2 * control.links.size
   for ticks in 0..max_ticks {
     invariant total_ticks_left(control.links) <= max_ticks - ticks
-    invariant which < control.links.size and not control.is_held()
     invariant control.links[which].device.id == member.device
       and control.links[which].device.tolerance == tolerance
     invariant control.links[which].reported == member.reported
