@@ -180,6 +180,13 @@ test "an echo that comes after the confirmation is only believed if it's the las
   expect if is_corrected { lamp.shows(80, :confirmed) } else { lamp.shows(40, :failed) }
 }
 
+test "a command's echo is expected for as long as the next one's is" {
+  var lamp = lamp_at(20)
+  lamp.send([100])
+  lamp.send([10], from: 2900ms)
+  lamp.report_unmoved([100], from: 5s)
+}
+
 test "a command that was never echoed stops explaining reports" {
   var lamp = lamp_at(20)
   lamp.send([40, 80])
@@ -213,6 +220,14 @@ test "a fade may take longer than the timeout" {
   for step in 1..10 { blind.report_unmoved([step * 10], from: 2s * step) }
   blind.report(100, 20s)
   expect blind.shows(100, :confirmed)
+}
+
+test "an early step gets more time even if it's away from the request" {
+  var lamp = lamp_at(20)
+  lamp.send([80])
+  lamp.report_unmoved([50], from: 1s)
+  lamp.report_unmoved([35], from: 2500ms)
+  expect lamp.wake_at() == 5500ms
 }
 
 test "a fade that stalls fails one timeout after its last step" {
@@ -252,6 +267,14 @@ test "a fade that passes the requested value on an earlier command doesn't move 
   lamp.report(50, 1s)
   lamp.report_unmoved([75, 100, 75], from: 1100ms)
   lamp.report(50, 2s)
+  expect lamp.shows(50, :confirmed)
+}
+
+test "asking again for a confirmed value keeps it confirmed, though an echo is missing" {
+  var lamp = lamp_at(0)
+  lamp.send([100, 50])
+  lamp.report(50, 1s)
+  lamp.send([50], from: 2s)
   expect lamp.shows(50, :confirmed)
 }
 
@@ -314,6 +337,18 @@ test "a lamp that has announced one target may still be far from it when it gets
   }
 }
 
+test "a lamp that has announced several targets may not have moved yet" {
+  var lamp = Link(Device { id: "lamp", reports_out_of_order: true })
+  lamp.report(100, 0s)
+  targets: List<Value> = [30, 20, 10]
+  for turn, target in targets {
+    lamp.send([target], from: 2s * turn)
+    lamp.report(target, 2s * turn + 100ms)
+  }
+
+  lamp.report_unmoved([90], from: 6s)
+}
+
 test "a lost request fails even if a slow fade to an earlier one passes through it" {
   var blind = lamp_at(0)
   blind.send([100, 50])
@@ -352,4 +387,21 @@ test "a device that flickers around its answer doesn't keep the command in mind 
   // This would pass for a step of the fade, if the command were still remembered.
   lamp.report(50, 20100ms)
   expect lamp.shows(50, :idle)
+}
+
+test "a command is kept in mind while the device creeps across its whole tolerance" {
+  var lamp = Link(Device { id: "lamp", tolerance: 2, reports_out_of_order: true })
+  lamp.report(20, 0s)
+  lamp.send([80])
+  for step in 1..=5 { lamp.report(77 + step, 2s * step) }
+  lamp.report(50, 10100ms)
+  expect lamp.status() != :idle
+}
+
+test "somebody else's change doesn't keep a lost command in mind" {
+  var lamp = lamp_at(20, tolerance: 2)
+  lamp.send([80])
+  lamp.report(5, 2s)
+  lamp.send([5], from: 4s)
+  expect lamp.shows(5, :confirmed)
 }

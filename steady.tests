@@ -61,6 +61,12 @@ test "a released value is sent despite a press, an outside change and a very lat
   expect dimmer.tick(24h).sends([50])
 }
 
+test "a device that needs no spacing is sent every value at once" {
+  var dimmer = slider(0, 100, [Device { id: "lamp", spacing: 0s }])
+  expect dimmer.drag(40, 1s).sends([40])
+  expect dimmer.release(50, 1s).sends([50])
+}
+
 test "a switch toggles from what it shows" {
   var plug = on_off([Device { id: "plug" }])
   expect plug.toggle(0s).sends([1])
