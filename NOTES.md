@@ -3,6 +3,7 @@
 ## Open questions
 - **Does a request need a fresh report, if the device already said that it's at that value?** We say no. Many devices only report changes, so waiting would show a false failure. The command is still sent. The price is that a dead device "confirms" the value that it last reported.
 - **What if the last report looks like an old echo, and nothing follows it?** Without command identifiers, that could be a report that was overtaken, a command that was overtaken, or a person who chose that very value. The control stays still until the timeout, and then believes the report and shows a failure.
+- **Should our own command still count, if it lands after somebody has overtaken its confirmation?** A request can be confirmed before its command arrives: the device was there already, or somebody else's fade passed through the value. If their change then shows, we close the request. When the command lands, the control follows the device back to the value, fade and all, and says `idle`. That bends rule 5, but keeping the request open would show a failure whenever somebody changes a device just after such a request.
 
 ## Rules that must always hold
 1. No report moves a control while I'm holding it.
@@ -15,6 +16,8 @@
 ## Other rules
 - A report is put down to our own command if it matches a recent one, or lies on the way to one that's unanswered. An outside change to such a value is shown when the request times out, and as a failure.
 - Any other change is shown at once, unless the control is held or has a value waiting to be sent. A pending request still gets its full time, since its command may be on the way.
+- Once an outside change has been shown during a request, the control follows every report, even a step of our own fade, until one agrees with the request.
+- A request that was dismissed, or overtaken after its confirmation, stays `idle` even if the device comes back to its value.
 - A late echo or a step of a fade turns `confirmed` back to `pending`, without moving the control.
 - On, off, on is confirmed by its last echo. If the device sends fewer, it's confirmed at the timeout, provided that the last report agrees.
 - A fade gets more time for as long as it keeps getting nearer. One that stalls or wobbles fails.

@@ -65,12 +65,26 @@ With several devices, each request goes to all of them, each at its own pace. Wh
 | `idle` | There's no request to speak of, or somebody has changed a device since. |
 
 ## What's proved
-These are proved of single calls, whatever state the control is in.
-- No report or tick moves a control that's held.
-- A release sends or queues its value for every device. No report, tick, `press`, `let_go` or `dismiss_failure` drops a queued value.
-- A tick sends each queued value whose device has had its spacing, and nothing else.
-- A tick at or after a pending request's deadline, with the device elsewhere, marks the control as failed and puts that device's value back to its last report.
-- A device only counts as confirmed while its last report is within its tolerance of the request.
-- No call panics.
+These are proved of every call, in any state and for a group of any size. [rules.stet](rules.stet) has the exact terms.
+- **Holding.** No report, tick or `dismiss_failure` moves a held control, or ends the hold. `release`, `toggle` and `let_go` do end it.
+- **Choosing.** A drag or a release draws its value, and a toggle draws the other end of the range. That value is sent or queued for every device, unless it's a drag to where the control is already held. Only a newer choice replaces a queued value.
+- **Sending.** A call sends the newest value to each device that's waiting for it and has had its spacing. It sends that once, and nothing else.
+- **Deadlines.** Each command gets a deadline one timeout later. Only that device's reports can move it, each to one timeout after the report. A request doesn't fail before its deadline, or stay pending after it.
+- **Failing.** If the deadline comes with the device elsewhere, the device and the control are marked as failed. The device stays failed until a new request, a report that agrees, or `dismiss_failure`, which clears every failed device. An idle device stays idle until a new request.
+- **Confirming.** A device is only confirmed while its last report is within its tolerance of the request, and only failed while it isn't.
+- **Drawing.** Unless the control is held, an Update's `value` is the blend of its devices' values. A failed or idle device counts as its last report, and a confirmed one is within its tolerance of that. The `status` sums up the devices' as in the table above.
+- **Waking.** `wake_at` is the first time at which a queued value or a deadline is due, and is none just when no device is pending. It's always in the future, short of the end of a Duration's range.
+- **Input.** Valid settings and calls are accepted. Others are refused, and change nothing. A time that goes backward counts as the latest one for spacing and deadlines. No call panics.
 
-Telling echoes and fades from outside changes, setting the deadlines, blending a group's values and choosing its `wake_at` are only tested. The tests use examples, generated steps, and simulated lamps that lag, fade, round and lose commands. No real device has been tried. [NOTES.md](NOTES.md) says what happens when a report could mean two things.
+Two rules are also proved of whole sessions, in [sessions.stet](sessions.stet).
+- Whatever calls are made, a device is only sent the user's newest value, and never sooner than its spacing allows.
+- After a release, a caller who only ticks at each `wake_at` sends the value to every device, and nothing is pending after at most two ticks for each device. If a silent device is elsewhere, the control has then failed.
+
+The proofs stop at the Update, so sending its commands and setting the timer are up to you. No rule relies on a check at run time.
+
+## What's only tested
+- Telling echoes and fades from outside changes. So it's only tested that an echo leaves a control still when it isn't held, and that an outside change or a confirmation shows before the deadline.
+- Which reports earn a fade more time. So it's only tested that a device which keeps reporting can't keep a request pending forever.
+- `is_mixed`, `on_off`, which error a refusal gives, and calls from JavaScript.
+
+The tests use examples, generated steps, and simulated lamps that lag, fade, round, lose commands and get set by somebody else before, during and after a request. No real device has been tried. [NOTES.md](NOTES.md) says what happens when a report could mean two things.
