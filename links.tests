@@ -405,3 +405,26 @@ test "somebody else's change doesn't keep a lost command in mind" {
   lamp.send([5], from: 4s)
   expect lamp.shows(5, :confirmed)
 }
+
+test "the end of a fade to a rounded value doesn't answer a later command" {
+  var lamp = lamp_at(80, tolerance: 5)
+  lamp.send([44, 90, 40])
+
+  // The lamp rounds 44 to 40, and has yet to get the other two.
+  positions: List<Value> = [60, 48, 40, 60, 90, 60, 40]
+  for step, position in positions {
+    lamp.report(position, 1s + 100ms * step)
+    expect lamp.shown() == 40
+  }
+
+  expect lamp.status() == :confirmed
+}
+
+test "nor does it hide that the later command was lost" {
+  var lamp = lamp_at(80, tolerance: 5)
+  lamp.send([44, 90, 40])
+  positions: List<Value> = [60, 48, 40, 60, 90]
+  for step, position in positions { lamp.report(position, 1s + 100ms * step) }
+  lamp.expire(1m)
+  expect lamp.shows(90, :failed)
+}
