@@ -1,0 +1,124 @@
+// Clicks a few times in quick succession on a lamp that fades and rounds coarsely. It has just nine
+// levels, so the steps of its fades keep passing for answers to other commands.
+
+import random { Rng }
+import steady { Control, Device, Update }
+
+const top = 8
+const beat = 1s
+
+data Report { level: Int, arrives_at: Duration }
+
+// Only the round trip can be seen from outside, so commands arrive at once and reports take it all.
+type Lamp {
+  level: Int,
+  target: Int,
+  // It adds `bias` to each command, and rounds that down to a multiple of `step`.
+  step: Int,
+  bias: Int,
+  // It moves by up to `speed`, once in each gap.
+  speed: Int,
+  gap: Duration,
+  round_trip: Duration,
+  announces_target: Bool,
+  reports: List<Report> = [],
+}
+
+fn random_lamp(edit rng: Rng) -> Lamp {
+  step = [1, 2, 4, 4][rng.below(4)]
+  level = rng.below(top + 1)
+  Lamp {
+    level,
+    target: level,
+    step,
+    bias: rng.below(step),
+    speed: 1 + rng.below(3),
+    gap: beat * [1, 1, 2, 4][rng.below(4)],
+    round_trip: beat * rng.below(16),
+    announces_target: rng.below(4) == 0,
+  }
+}
+
+fn Lamp.tolerance(self) -> Int { max(@bias, @step - 1 - @bias) }
+
+fn Lamp.say(edit self, level: Int, now: Duration) {
+  @reports.push(Report { level, arrives_at: now + @round_trip })
+}
+
+fn Lamp.obey(edit self, value: Int, now: Duration) {
+  @target = (value + @bias) / @step * @step
+  if @announces_target { @say(@target, now) }
+}
+
+fn Lamp.run(edit self, now: Duration) {
+  if now % @gap != 0s or @level == @target { return }
+  @level += (@target - @level).clamp(-@speed, @speed)
+  @say(@level, now)
+}
+
+type Flurry {
+  lamp: Lamp,
+  control: Control,
+  now: Duration = 0s,
+  chosen: Int = 0,
+  is_lost: Bool = false,
+  // Whether the control has left the user's value or failed, while the lamp had the last command.
+  was_disturbed: Bool = false,
+}
+
+fn Flurry.new(take lamp: Lamp, timeout: Duration) -> Flurry {
+  device = Device {
+    id: "lamp",
+    spacing: 0s,
+    timeout,
+    tolerance: lamp.tolerance(),
+    reports_out_of_order: lamp.announces_target,
+  }
+
+  var control = steady.slider(0, top, [device])
+  _ = control.report("lamp", lamp.level, 0s)
+  Flurry { lamp, control }
+}
+
+fn Flurry.watch(edit self, update: Update) {
+  if not @is_lost and (update.value != @chosen or update.status is :failed) {
+    @was_disturbed = true
+  }
+}
+
+fn Flurry.wait_a_beat(edit self) {
+  @now += beat
+  @lamp.run(@now)
+  while @lamp.reports.first() is some(report) and report.arrives_at <= @now {
+    @watch(@control.report("lamp", @lamp.reports.remove(0).level, @now))
+  }
+
+  @watch(@control.tick(@now))
+}
+
+// Makes two to five clicks, of which some are lost, and waits until everything is at rest.
+fn Flurry.play(edit self, edit rng: Rng) {
+  for _ in 0..2 + rng.below(4) {
+    @chosen = rng.below(top + 1)
+    @is_lost = rng.below(5) == 0
+    for command in @control.release(@chosen, @now).commands {
+      if not @is_lost { @lamp.obey(command.value, @now) }
+    }
+
+    for _ in 0..rng.below(8) { @wait_a_beat() }
+  }
+
+  while @lamp.level != @lamp.target or not @lamp.reports.is_empty() { @wait_a_beat() }
+  @watch(@control.tick(@now + 24h))
+}
+
+test "a flurry of clicks never moves the control, and fails just if the lamp ends up elsewhere" {
+  set_time_limit(120s)
+  var rng = random.new(each(0..100_000))
+  var flurry = Flurry(random_lamp(edit rng), timeout: 1h)
+  flurry.play(edit rng)
+  expect not flurry.was_disturbed
+
+  is_there = (flurry.lamp.level - flurry.chosen).abs() <= flurry.lamp.tolerance()
+  expect flurry.control.status() == if is_there { :confirmed } else { :failed }
+}
