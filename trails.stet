@@ -79,7 +79,12 @@ pub fn Trail.explain(
   previous: Value?,
   now: Duration,
 ) -> Cause {
-  oldest = @entries.find_where(entry => entry.fate is :unanswered and entry.may_pass(device, value))
+  // A device that's still finishing an answered command may have had none of the later ones.
+  is_settling = previous is some(last) and @may_be_settling(device, last, value)
+  oldest = @entries.find_where(
+    entry => entry.fate is :unanswered and (is_settling or entry.may_pass(device, value))
+  )
+
   cause: Cause = if oldest is some(index) and device.agrees(value, @entries[index].value) {
     @answer(device, index, value)
     :echo
@@ -123,6 +128,13 @@ pub fn Trail.follow(
   }
 
   is_progress
+}
+
+// Whether this move could be the rest of a fade to an answered command's rounded value.
+fn Trail.may_be_settling(self, device: Device, from: Value, to: Value) -> Bool {
+  @entries.any(entry => {
+    entry.fate is :answered and device.agrees(from, entry.value) and device.agrees(to, entry.value)
+  })
 }
 
 fn Trail.is_late_echo(self, device: Device, value: Value) -> Bool {
