@@ -428,3 +428,32 @@ test "nor does it hide that the later command was lost" {
   lamp.expire(1m)
   expect lamp.shows(90, :failed)
 }
+
+test "a change long after a confirmation is no failure, though the device has flickered since" {
+  var lamp = Link(Device { id: "lamp", tolerance: 655, reports_out_of_order: true })
+  lamp.report(10_000, 0s)
+  lamp.send([50_000])
+  for second in 1..=600 { lamp.report(50_000 + second % 2, 1s * second) }
+  expect lamp.shows(50_000, :confirmed)
+  lamp.report(30_000, 601s)
+  expect lamp.shows(30_000, :idle)
+}
+
+test "a command is kept in mind though the device crosses its tolerance more than once" {
+  var fan = lamp_at(6, tolerance: 1)
+  fan.send([4, 1])
+  fan.report(5, 2100ms)
+  fan.send([3], from: 2500ms)
+  for step in 1..=4 { fan.report(5 - step, 2200ms + 300ms * step) }
+  fan.send([0], from: 3500ms)
+  fan.report(0, 4s)
+  fan.report(1, 4400ms)
+  fan.send([4], from: 4500ms)
+
+  // The fan is only now obeying the 3 and the 0.
+  steps: List<(Value, Duration)> = [(2, 4900ms), (3, 5500ms), (2, 5600ms), (1, 6300ms), (2, 7s)]
+  for (position, now) in steps {
+    fan.report(position, now)
+    expect fan.shown() == 4
+  }
+}
