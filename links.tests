@@ -457,3 +457,30 @@ test "a command is kept in mind though the device crosses its tolerance more tha
     expect fan.shown() == 4
   }
 }
+
+type Percent = Int where 0 <= it <= 100
+
+test "however wide the tolerance, flickering within it doesn't keep old commands in mind" (
+  start: Percent,
+  earlier: (Percent, Percent),
+  chosen: Percent,
+  change: Percent,
+  reports_out_of_order: Bool,
+) {
+  unit = each(1, 10, 655)
+  tolerance = unit * each(1, 5, 12)
+  var lamp = Link(Device { id: "lamp", tolerance, reports_out_of_order })
+  lamp.report(unit * start, 0s)
+  lamp.send([unit * earlier.0, unit * earlier.1, unit * chosen])
+
+  // That's over three timeouts.
+  swing = each(1, tolerance)
+  for second in 1..=10 {
+    lamp.report(unit * chosen + swing * (second % 2), 1s * second)
+  }
+
+  expect lamp.shows(unit * chosen, :confirmed)
+
+  lamp.report(unit * change, 11s)
+  if unit * (change - chosen).abs() > tolerance { expect lamp.shows(unit * change, :idle) }
+}
