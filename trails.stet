@@ -21,8 +21,8 @@ type Entry {
   stretch: Stretch,
   // The report that the next one has to improve on, to count as progress.
   nearest: Value?,
-  // How many more steps a fade could take without leaving the tolerance around the value.
-  settling_steps: Int,
+  // The lowest and highest reports since the command has had time to arrive.
+  visited: (Value, Value)?,
 }
 
 pub type Trail {
@@ -57,7 +57,7 @@ pub fn Trail.add(edit self, device: Device, value: Value, start: Value?, now: Du
     fate: :unanswered,
     stretch,
     nearest: start,
-    settling_steps: 2 * device.tolerance,
+    visited: start.map(position => (position, position)),
   })
 }
 
@@ -106,7 +106,7 @@ pub fn Trail.explain(
     }
   }
 
-  if previous != value {
+  if device.tolerance > 0 {
     for edit entry in @entries { entry.settle(device, value, now) }
   }
 
@@ -171,11 +171,14 @@ fn Entry.may_pass(self, device: Device, value: Value) -> Bool {
     and @stretch.low - device.tolerance <= value <= @stretch.high + device.tolerance
 }
 
+// At first the device may be heading elsewhere, on an earlier command.
+fn Entry.is_early(self, device: Device, now: Duration) -> Bool { now < @sent_at + device.timeout }
+
 // Returns whether this position is a step toward the command's value.
 fn Entry.follow(edit self, device: Device, position: Value, cause: Cause, now: Duration) -> Bool {
-  // At first the device may be heading elsewhere, on an earlier command. Later it has to beat its
-  // best, or one that wobbles would keep a request pending forever.
-  is_early = now < @sent_at + device.timeout
+  // After the early steps the device has to beat its best, or one that wobbles would keep a request
+  // pending forever.
+  is_early = @is_early(device, now)
   is_nearer = @nearest is some(nearest) and distance(position, @value) < distance(nearest, @value)
   is_step = match cause {
     :ramp => is_nearer or is_early
@@ -191,11 +194,16 @@ fn Entry.follow(edit self, device: Device, position: Value, cause: Cause, now: D
   is_step
 }
 
-// Keeps a command in mind while the device may be fading on to its rounded value.
+// Keeps a command in mind while the device may be fading on to its rounded value. A fade keeps
+// reaching new positions, and a reading that flickers doesn't.
 fn Entry.settle(edit self, device: Device, position: Value, now: Duration) {
-  if @settling_steps > 0 and device.agrees(position, @value) {
-    @settling_steps -= 1
-    @stretch.expires_at = now + device.timeout
+  is_new = not (@visited is some((low, high)) and low <= position <= high)
+  if is_new and device.agrees(position, @value) { @stretch.expires_at = now + device.timeout }
+
+  @visited = if @visited is some((low, high)) and not @is_early(device, now) {
+    (min(low, position), max(high, position))
+  } else {
+    (position, position)
   }
 }
 
