@@ -484,3 +484,47 @@ test "however wide the tolerance, flickering within it doesn't keep old commands
   lamp.report(unit * change, 11s)
   if unit * (change - chosen).abs() > tolerance { expect lamp.shows(unit * change, :idle) }
 }
+
+test "a device's first report earns its fade more time, even if it matches an earlier command" {
+  var blind = Link(Device { id: "blind" })
+  blind.send([10, 30])
+  blind.report_unmoved([10], from: 2s)
+  blind.report_unmoved([20], from: 4s)
+  blind.report(30, 6s)
+  expect blind.shows(30, :confirmed)
+}
+
+test "so does the first step after a lamp has announced its target" {
+  var lamp = Link(Device { id: "lamp", reports_out_of_order: true })
+  lamp.report(40, 0s)
+
+  // The first two are lost.
+  lamp.send([30, 0, 20])
+  lamp.report(20, 500ms)
+  lamp.report_unmoved([30], from: 2500ms)
+  lamp.report_unmoved([25], from: 4500ms)
+  lamp.report(20, 6500ms)
+  expect lamp.shows(20, :confirmed)
+}
+
+test "a lost request fails if a lamp fades through it, to an earlier target that it announced" {
+  var lamp = Link(Device { id: "lamp", reports_out_of_order: true })
+  lamp.report(60, 0s)
+  lamp.send([10, 40])
+  positions: List<Value> = [10, 40, 20, 10]
+  for step, position in positions { lamp.report(position, 500ms + 2s * step) }
+  expect lamp.shows(10, :failed)
+}
+
+test "a fade gets more time on its way back from an earlier command's rounded value" {
+  var fan = lamp_at(26, tolerance: 12)
+  fan.send([40, 20])
+
+  // This agrees with both, but the fan is on its way to 50.
+  fan.report(30, 1s)
+  fan.report_unmoved([38, 46], from: 2s)
+  fan.report_unmoved([42], from: 2800ms)
+  fan.report_unmoved([36], from: 3600ms)
+  fan.report(30, 4400ms)
+  expect fan.shows(20, :confirmed)
+}
