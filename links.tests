@@ -513,6 +513,7 @@ test "a lost request fails if a lamp fades through it, to an earlier target that
   lamp.send([10, 40])
   positions: List<Value> = [10, 40, 20, 10]
   for step, position in positions { lamp.report(position, 500ms + 2s * step) }
+  lamp.expire(1m)
   expect lamp.shows(10, :failed)
 }
 

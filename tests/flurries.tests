@@ -66,7 +66,7 @@ type Flurry {
   was_disturbed: Bool = false,
 }
 
-fn Flurry.new(take lamp: Lamp, timeout: Duration) -> Flurry {
+fn Flurry.new(take lamp: Lamp, timeout: Duration, has_reported: Bool = true) -> Flurry {
   device = Device {
     id: "lamp",
     spacing: 0s,
@@ -76,13 +76,15 @@ fn Flurry.new(take lamp: Lamp, timeout: Duration) -> Flurry {
   }
 
   var control = steady.slider(0, top, [device])
-  _ = control.report("lamp", lamp.level, 0s)
+  if has_reported { _ = control.report("lamp", lamp.level, 0s) }
   Flurry { lamp, control }
 }
 
 fn Flurry.watch(edit self, update: Update) {
-  if not @is_lost and (update.value != @chosen or update.status is :failed) {
-    @was_disturbed = true
+  if update.value != @chosen or update.status is :failed {
+    // A lamp that has never reported, and has no need to move, can't confirm anything.
+    is_silent = update.value is none and @lamp.level == @lamp.target and @lamp.reports.is_empty()
+    if not @is_lost and not is_silent { @was_disturbed = true }
   }
 }
 
@@ -121,4 +123,13 @@ test "a flurry of clicks never moves the control, and fails just if the lamp end
 
   is_there = (flurry.lamp.level - flurry.chosen).abs() <= flurry.lamp.tolerance()
   expect flurry.control.status() == if is_there { :confirmed } else { :failed }
+}
+
+test "a working lamp needs no more than its round trip plus one gap, even if it's never reported" {
+  set_time_limit(120s)
+  var rng = random.new(each(0..100_000))
+  lamp = random_lamp(edit rng)
+  var flurry = Flurry(lamp, lamp.round_trip + lamp.gap + 1ms, has_reported: rng.below(2) == 0)
+  flurry.play(edit rng)
+  expect not flurry.was_disturbed
 }
