@@ -72,8 +72,8 @@ test "a switch toggles from what it shows" {
   expect plug.toggle(0s).sends([1])
   expect plug.toggle(1s).sends([0])
   expect plug.report("plug", 1, 2s).shows(0, :pending)
-  expect plug.tick(4s).shows(1, :failed)
-  expect plug.toggle(5s).sends([0])
+  expect plug.tick(5s).shows(1, :failed)
+  expect plug.toggle(6s).sends([0])
 }
 
 test "a toggle goes between the two ends of any range" {

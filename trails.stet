@@ -123,8 +123,11 @@ pub fn Trail.follow(
   now: Duration,
 ) -> Bool {
   var is_progress = false
-  for edit entry in @entries {
-    is_progress = entry.may_be_underway(device) and entry.follow(device, position, cause, now)
+  newest = @entries.size - 1
+  for index, edit entry in @entries {
+    // The newest may only seem answered, by a step toward an earlier command's rounded value.
+    is_followed = index == newest or entry.may_be_underway(device)
+    is_progress = is_followed and entry.follow(device, position, cause, now)
   }
 
   is_progress
@@ -180,9 +183,13 @@ fn Entry.follow(edit self, device: Device, position: Value, cause: Cause, now: D
   // pending forever.
   is_early = @is_early(device, now)
   is_nearer = @nearest is some(nearest) and distance(position, @value) < distance(nearest, @value)
+
+  // We can't compare positions if the device hadn't reported, or may have only given its target.
+  may_be_nearer =
+    is_early and (@nearest is none or (device.reports_out_of_order and @nearest != position))
   is_step = match cause {
     :ramp => is_nearer or is_early
-    :echo => is_nearer and not device.agrees(position, @value)
+    :echo => (is_nearer or may_be_nearer) and not device.agrees(position, @value)
     :outside => false
   }
 
