@@ -529,3 +529,32 @@ test "a fade gets more time on its way back from an earlier command's rounded va
   fan.report(30, 4400ms)
   expect fan.shows(20, :confirmed)
 }
+
+test "a return to an earlier answer crosses off a lost command, so a change then shows at once" {
+  var lamp = lamp_at(20, tolerance: 2)
+  lamp.send([40, 60])
+  lamp.report(40, 500ms)
+  lamp.report(60, 600ms)
+  lamp.send([90, 40], from: 1s)
+  lamp.report(40, 1500ms)
+  lamp.report(75, 1600ms)
+  expect lamp.shows(75, :idle)
+}
+
+test "so does a fade's step from near one unanswered command to another" {
+  var lamp = lamp_at(80, tolerance: 5)
+  lamp.send([90, 40, 48])
+  lamp.report(50, 1s)
+  lamp.report(44, 1100ms)
+  lamp.report(70, 1200ms)
+  expect lamp.shows(70, :idle)
+}
+
+test "a device that doesn't round has nothing left to do after its answer" {
+  var lamp = Link(Device { id: "lamp", reports_out_of_order: true })
+  lamp.report(20, 0s)
+  lamp.send([80])
+  lamp.report(80, 2s)
+  lamp.report(50, 4s)
+  expect lamp.shows(50, :idle)
+}
