@@ -3,7 +3,10 @@
 ## Open questions
 - **Does a request need a fresh report, if the device already said that it's at that value?** We say no. Many devices only report changes, so waiting would show a false failure. The command is still sent. The price is that a dead device "confirms" the value that it last reported.
 - **What if the last report looks like an old echo, and nothing follows it?** Without command identifiers, that could be a report that was overtaken, a command that was overtaken, or a person who chose that very value. The control stays still until the timeout, and then believes the report and shows a failure.
-- **Should our own command still count, if it lands after somebody has overtaken its confirmation?** A request can be confirmed before its command arrives: the device was there already, or somebody else's fade passed through the value. If their change then shows, we close the request. When the command lands, the control follows the device back to the value, fade and all, and says `idle`. That bends rule 5, but keeping the request open would show a failure whenever somebody changes a device just after such a request.
+- **Should our own command still count, if it lands after somebody has overtaken its confirmation?** A request can be confirmed before its command arrives: the device was there already, or somebody else's fade passed through the value. If their change then shows, we close the request. When the command lands, the control follows the device back to the value, fade and all, and says `idle`. That bends rule 5, but keeping the request open would show a failure whenever somebody changes a device just after such a request. If the command is lost instead, the control stays `idle` at their value, and shows no failure.
+- **Should a confirmed request fail, if somebody then sets a value that our commands could explain?** Click 90 and then 60 on a lamp at 20 that only reports the 60. If somebody sets 30 two seconds later, the control stays at 60 for another timeout, and then shows 30 as `failed`. It could say `idle`, but then so would a lost command whose value an earlier fade had passed through.
+- **Should a toggle go by a device that has failed?** It goes by what's drawn. So if an unplugged lamp last said "on", its group's switch keeps coming back to on, and each tap sends "off". Only a second tap before the failure turns the others on. A toggle could leave out failed devices, but it would then send "on" from a switch that's drawn as on.
+- **Should a report just outside the range count?** It's refused. So on a slider up to 255, a lamp that rounds 255 to 260 fails, and the control goes back to its old value, unless the caller clamps the report. We could clamp it ourselves if it's within the tolerance.
 
 ## Rules that must always hold
 1. No report moves a control while I'm holding it.
@@ -15,12 +18,14 @@
 
 ## Other rules
 - A report is put down to our own command if it matches a recent one, or lies on the way to one that's unanswered. An outside change to such a value is shown when the request times out, and as a failure.
+- If we send a command within a timeout of somebody else's change, further changes in their direction count as on the way to it too, since they may be the rest of a fade.
 - Any other change is shown at once, unless the control is held or has a value waiting to be sent. A pending request still gets its full time, since its command may be on the way.
 - Once an outside change has been shown during a request, the control follows every report, even a step of our own fade, until one agrees with the request.
 - A request that was dismissed, or overtaken after its confirmation, stays `idle` even if the device comes back to its value.
 - A late echo or a step of a fade turns `confirmed` back to `pending`, without moving the control.
 - On, off, on is confirmed by its last echo. If the device sends fewer, it's confirmed at the timeout, provided that the last report agrees.
-- A fade gets more time for as long as it keeps getting nearer. One that stalls or wobbles fails.
+- A fade gets more time for as long as it keeps getting nearer. One that stalls or wobbles fails. A device's first report ever may count as such a step.
+- A command stays recent while the device creeps on within its tolerance of it, but not while a reading only flickers there.
 - A confirmed control stays at the user's value, and doesn't snap to the device's rounding of it.
 - A drag to the value that's already held sends nothing. A release is sent even if a drag has just sent that value, and waits for the spacing like any command.
 - A command is never retried, and a failed one isn't undone.

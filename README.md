@@ -46,12 +46,12 @@ For JavaScript, build with `stet build steady.stet --lib js -o dist/js`. Names a
 | `dismiss_failure(now)` | The user has seen the failure. |
 | `members()` | Gives each device's last report and status, to say which one failed. |
 
-A value outside the range, or an unknown device, is refused and changes nothing.
+A value outside the range, or an unknown device, is refused and changes nothing. That goes for reports too, so if a device can round past an end of the range, clamp what it reports.
 
 | A Device's setting | Default | Meaning |
 |-|-|-|
 | `spacing` | 200 ms | The least time between two commands. Only the newest value waits for its turn. |
-| `timeout` | 3 s | How long an answer, or the next step of a fade, may take. Make it longer than the round trip plus the gap between two steps. |
+| `timeout` | 3 s | How long an answer, or the next step of a fade, may take. Make it longer than the round trip plus the gap between two steps, or plus two gaps if you poll a device that's moving. |
 | `tolerance` | 0 | How far it may round. For steps of 10, that's 5 if it takes the nearest, and 9 if it rounds up or down. |
 | `reports_out_of_order` | false | Whether a fade's steps can follow the report of its end, as when a lamp announces its target first. |
 
@@ -71,7 +71,7 @@ These are proved of every call, in any state and for a group of any size. [rules
 - **Sending.** A call sends the newest value to each device that's waiting for it and has had its spacing. It sends that once, and nothing else.
 - **Deadlines.** Each command gets a deadline one timeout later. Only that device's reports can move it, each to one timeout after the report. A request doesn't fail before its deadline, or stay pending after it.
 - **Failing.** If the deadline comes with the device elsewhere, the device and the control are marked as failed. The device stays failed until a new request, a report that agrees, or `dismiss_failure`, which clears every failed device. An idle device stays idle until a new request.
-- **Confirming.** A device is only confirmed while its last report is within its tolerance of the request, and only failed while it isn't.
+- **Confirming.** A device is only confirmed while its last report is within its tolerance of the request, and only failed while it isn't. That report may be from before the request.
 - **Drawing.** Unless the control is held, an Update's `value` is the blend of its devices' values. A failed or idle device counts as its last report, and a confirmed one is within its tolerance of that. The `status` sums up the devices' as in the table above.
 - **Waking.** `wake_at` is the first time at which a queued value or a deadline is due, and is none just when no device is pending. It's always in the future, short of the end of a Duration's range.
 - **Input.** Valid settings and calls are accepted. Others are refused, and change nothing. A time that goes backward counts as the latest one for spacing and deadlines. No call panics.
@@ -83,8 +83,8 @@ Two rules are also proved of whole sessions, in [sessions.stet](sessions.stet).
 The proofs stop at the Update, so sending its commands and setting the timer are up to you. No rule relies on a check at run time.
 
 ## What's only tested
-- Telling echoes and fades from outside changes. So it's only tested that an echo leaves a control still when it isn't held, and that an outside change or a confirmation shows before the deadline.
-- Which reports earn a fade more time. So it's only tested that a device which keeps reporting can't keep a request pending forever.
+- Telling echoes and fades from outside changes. So it's only tested that an echo leaves a control still when it isn't held, that an outside change or a confirmation shows before the deadline, and that a later outside change makes a confirmed request idle and not failed.
+- Which reports earn a fade more time. So it's only tested that a slow fade doesn't fail, and that a device which keeps reporting can't keep a request pending forever.
 - `is_mixed`, `on_off`, which error a refusal gives, and calls from JavaScript.
 
 The tests use examples, generated steps, and simulated lamps that lag, fade, round, lose commands and get set by somebody else before, during and after a request. No real device has been tried. [NOTES.md](NOTES.md) says what happens when a report could mean two things.
