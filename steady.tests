@@ -206,3 +206,93 @@ test "toggling a group that's partly on turns it all off" {
   _ = group.report("b", 1, 0s)
   expect group.toggle(1s).sends([0, 0])
 }
+
+// A plug that last reported off, and then didn't answer an "on".
+fn dead_plug() -> Control {
+  var plug = on_off([Device { id: "plug" }])
+  _ = plug.report("plug", 0, 0s)
+  expect plug.toggle(1s).sends([1])
+  expect plug.tick(4s).shows(0, :failed)
+  plug
+}
+
+test "a silent plug's old report doesn't confirm that it's off" {
+  var plug = dead_plug()
+  update = plug.release(0, 5s)
+  expect update.sends([0]) and update.shows(0, :pending) and update.wake_at == 8s
+  expect plug.tick(8s).shows(0, :failed)
+  expect plug.report("plug", 0, 9s).shows(0, :confirmed)
+}
+
+test "a report ends a silence, and a dismissal doesn't" {
+  var plug = dead_plug()
+  expect plug.dismiss_failure(4500ms).shows(0, :idle)
+  expect plug.release(0, 5s).shows(0, :pending)
+  expect plug.report("plug", 0, 5300ms).shows(0, :confirmed)
+  update = plug.release(0, 10s)
+  expect update.sends([0]) and update.shows(0, :confirmed)
+}
+
+test "one lamp's reports don't end another's silence" {
+  var group = on_off([Device { id: "a" }, Device { id: "b" }])
+  _ = group.report("a", 0, 0s)
+  _ = group.report("b", 0, 0s)
+  expect group.toggle(1s).sends([1, 1])
+  _ = group.report("a", 1, 1300ms)
+  on = group.tick(4s)
+  expect on.shows(1, :failed) and on.is_mixed
+
+  expect group.toggle(5s).sends([0, 0])
+  expect group.report("a", 0, 5300ms).shows(0, :pending)
+  off = group.tick(8s)
+  expect off.shows(0, :failed) and not off.is_mixed
+  expect group.members() == [
+    Member { device: "a", reported: 0, status: :confirmed },
+    Member { device: "b", reported: 0, status: :failed },
+  ]
+}
+
+test "a lamp that fails with the wrong answer isn't silent" {
+  var dimmer = dimmer_at(50)
+  _ = dimmer.release(3, 1s)
+  _ = dimmer.report("lamp", 10, 1300ms)
+  expect dimmer.tick(4300ms).shows(10, :failed)
+  update = dimmer.release(10, 5s)
+  expect update.sends([10]) and update.shows(10, :confirmed)
+}
+
+test "a refused report doesn't end a silence" {
+  var plug = dead_plug()
+  expect plug.report("plug", 2, 4500ms) fails :out_of_range(2)
+  expect plug.release(0, 5s).shows(0, :pending)
+}
+
+test "a report that comes just as a command goes out is no answer to it" {
+  var dimmer = dimmer_at(20)
+  _ = dimmer.drag(40, 1s)
+  _ = dimmer.release(80, 1100ms)
+  expect dimmer.report("lamp", 40, 1200ms).sends([80])
+  expect dimmer.tick(4200ms).shows(40, :failed)
+  expect dimmer.release(40, 5s).shows(40, :pending)
+}
+
+test "a device goes silent at the deadline, even if a newer request hides the failure" {
+  var plug = on_off([Device { id: "plug", spacing: 5s }])
+  _ = plug.report("plug", 0, 0s)
+  _ = plug.release(1, 1s)
+  _ = plug.release(0, each(2s, 6s))
+  expect plug.tick(6s).shows(0, :pending)
+  expect plug.tick(9s).shows(0, :failed)
+}
+
+test "a dead device still confirms its last report until a request to it has failed" {
+  var plug = on_off([Device { id: "plug" }])
+  _ = plug.report("plug", 0, 0s)
+  expect plug.release(0, 1s).shows(0, :confirmed)
+  expect plug.release(0, 1m).shows(0, :confirmed)
+
+  // The "on" is replaced before its deadline, so it never fails.
+  _ = plug.release(1, 2m)
+  expect plug.release(0, 2m + 1s).shows(0, :pending)
+  expect plug.tick(3m).shows(0, :confirmed)
+}
