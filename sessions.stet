@@ -44,6 +44,35 @@ fn is_never_flooded_or_misled(
   true
 }
 
+// Once a device has failed without answering its command, neither it nor the control is confirmed
+// again until it reports, whatever the user does meanwhile.
+fn never_trusts_a_silent_device(
+  edit control: Control,
+  which: Size,
+  calls: [(Call, Duration)],
+) -> Bool {
+  claim result
+
+  id = (control.members().get(which) else return true).device
+  var is_unanswered = false, is_silent = false
+  for (call, now) in calls {
+    invariant which < control.links.size and control.links[which].device.id == id
+
+    update = make_call(edit control, call, now) catch _ { continue }
+    if call is :report(device, _) and device == id {
+      is_unanswered = false
+      is_silent = false
+    }
+
+    if update.commands.any(command => command.device == id) { is_unanswered = true }
+    status = control.members()[which].status
+    if is_unanswered and status is :failed { is_silent = true }
+    if is_silent and (status is :confirmed or update.status is :confirmed) { return false }
+  }
+
+  true
+}
+
 fn make_call(edit control: Control, call: Call, now: Duration) -> Update fails InputError {
   claim keeps_its_setup(old control, control)
   claim if succeeds {

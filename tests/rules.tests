@@ -25,10 +25,21 @@ type Record {
   is_owed_release: Bool = false,
   // Whether its last word has agreed with the latest command at any time since that was sent.
   has_agreed: Bool = false,
+  // The latest command, until the device reports or its time is up.
+  unanswered: Int? = none,
+  is_silent: Bool = false,
 }
 
 fn Record.is_near(self, value: Int) -> Bool {
   @reported is some(reported) and (reported - value).abs() <= @device.tolerance
+}
+
+// With no report since its command, a request's outcome depends on nothing but the old report.
+fn Record.pass_time(edit self, now: Duration) {
+  if @unanswered is some(value) and @sent_at is some(time) and now >= time + @device.timeout {
+    if not @is_near(value) { @is_silent = true }
+    @unanswered = none
+  }
 }
 
 type Onlooker {
@@ -68,10 +79,13 @@ fn Onlooker.act(edit self, step: Step) -> Update {
     }
     :report(which, value) => {
       @records[which].reported = value
+      @records[which].unanswered = none
+      @records[which].is_silent = false
       @control.report(@records[which].device.id, value, @now)
     }
     :wait(tenths) => {
       @now += 100ms * tenths
+      for edit record in @records { record.pass_time(@now) }
       @control.tick(@now)
     }
   }
@@ -104,16 +118,26 @@ fn Onlooker.watch(edit self, step: Step) {
   if update.wake_at is some(next) { expect next > @now }
   @wake_at = update.wake_at
 
-  for edit record in @records {
+  for index, edit record in @records {
     for command in update.commands.filter(command => command.device == record.device.id) {
       expect command.value == @chosen
       if record.sent_at is some(sent_at) { expect @now - sent_at >= record.device.spacing }
       record.sent_at = @now
       record.is_owed_release = false
       record.has_agreed = false
+      record.unanswered = command.value
     }
 
-    if record.is_near(@chosen) { record.has_agreed = true }
+    // A silent device is never confirmed, and no other fails while its last report agrees.
+    member = @control.members()[index]
+    if record.is_silent {
+      expect member.status != :confirmed
+      if record.unanswered is not none { expect member.status == :pending }
+    } else if record.is_near(@chosen) {
+      expect member.status != :failed
+      record.has_agreed = true
+    }
+
     if update.status is :confirmed { expect record.is_near(@chosen) }
     if record.is_owed_release {
       expect record.sent_at is some(sent_at) and @now - sent_at < record.device.spacing
