@@ -1,7 +1,6 @@
 # Notes
 
 ## Open questions
-- **Does a request need a fresh report, if the device already said that it's at that value?** We say no. Many devices only report changes, so waiting would show a false failure. The command is still sent. The price is that a dead device "confirms" the value that it last reported.
 - **What if the last report looks like an old echo, and nothing follows it?** Without command identifiers, that could be a report that was overtaken, a command that was overtaken, or a person who chose that very value. The control stays still until the timeout, and then believes the report and shows a failure.
 - **Should our own command still count, if it lands after somebody has overtaken its confirmation?** A request can be confirmed before its command arrives: the device was there already, or somebody else's fade passed through the value. If their change then shows, we close the request. When the command lands, the control follows the device back to the value, fade and all, and says `idle`. That bends rule 5, but keeping the request open would show a failure whenever somebody changes a device just after such a request. If the command is lost instead, the control stays `idle` at their value, and shows no failure.
 - **Should a confirmed request fail, if somebody then sets a value that our commands could explain?** Click 90 and then 60 on a lamp at 20 that only reports the 60. If somebody sets 30 two seconds later, the control stays at 60 for another timeout, and then shows 30 as `failed`. It could say `idle`, but then so would a lost command whose value an earlier fade had passed through.
@@ -15,8 +14,11 @@
 4. A device is only sent values that I chose, and never faster than it can take them.
 5. Echoes of my own commands, and the fades between them, don't move the control. Somebody else's change does.
 6. The control doesn't lie to me: once nothing is pending, it shows what the devices last reported, give or take their rounding.
+7. A device that has gone silent never confirms a request until I hear from it again.
 
 ## Other rules
+- A device goes silent at a command's deadline even if a newer value is waiting for its turn, so that no failure shows. A command that's followed by another before its deadline never fails, so it makes no device silent.
+- A report is no answer to a command that the same call sends.
 - A report is put down to our own command if it matches a recent one, or lies on the way to one that's unanswered. An outside change to such a value is shown when the request times out, and as a failure.
 - If we send a command within a timeout of somebody else's change, further changes in their direction count as on the way to it too, since they may be the rest of a fade.
 - Any other change is shown at once, unless the control is held or has a value waiting to be sent. A pending request still gets its full time, since its command may be on the way.

@@ -59,10 +59,14 @@ With several devices, each request goes to all of them, each at its own pace. Wh
 
 | Status | Meaning |
 |-|-|
-| `failed` | Some device didn't reach the value in time, so its last report is used. This lasts until a new request, a late confirmation or `dismiss_failure`. |
+| `failed` | Some device didn't reach the value in time, or stayed silent, so its last report is used. This lasts until a new request, a late confirmation or `dismiss_failure`. |
 | `pending` | None has failed, and some device has yet to answer. |
-| `confirmed` | Every device's last report agrees with the request. |
+| `confirmed` | Every device's last report agrees with the request, and none is silent. |
 | `idle` | There's no request to speak of, or somebody has changed a device since. |
+
+Many devices only report changes, so a request for the value that a device already has is sent, but needs no fresh report. The exception is a **silent** device: one that failed a request with no report since its command was sent. Until its next accepted report, each request to it is pending and then fails, even if its old report agrees. `dismiss_failure` clears the failure, but not the silence. That leaves two limits:
+- A dead device can confirm the value that it last reported, until a request to it has failed.
+- A silent device that works, but has no change to report, fails.
 
 ## What's proved
 These are proved of every call, in any state and for a group of any size. [rules.stet](rules.stet) has the exact terms.
@@ -70,15 +74,17 @@ These are proved of every call, in any state and for a group of any size. [rules
 - **Choosing.** A drag or a release draws its value, and a toggle draws the other end of the range. That value is sent or queued for every device, unless it's a drag to where the control is already held. Only a newer choice replaces a queued value.
 - **Sending.** A call sends the newest value to each device that's waiting for it and has had its spacing. It sends that once, and nothing else.
 - **Deadlines.** Each command gets a deadline one timeout later. Only that device's reports can move it, each to one timeout after the report. A request doesn't fail before its deadline, or stay pending after it.
-- **Failing.** If the deadline comes with the device elsewhere, the device and the control are marked as failed. The device stays failed until a new request, a report that agrees, or `dismiss_failure`, which clears every failed device. An idle device stays idle until a new request.
-- **Confirming.** A device is only confirmed while its last report is within its tolerance of the request, and only failed while it isn't. That report may be from before the request.
+- **Failing.** If the deadline comes with the device elsewhere or silent, the device and the control are marked as failed. The device stays failed until a new request, a report that agrees, or `dismiss_failure`, which clears every failed device. An idle device stays idle until a new request.
+- **Confirming.** A device is only confirmed while its last report is within its tolerance of the request, and only failed while it isn't or the device is silent. That report may be from before the request.
+- **Silence.** A device goes silent just when a request fails with no report since its command, and only its own accepted report ends that. A silent device is never confirmed.
 - **Drawing.** Unless the control is held, an Update's `value` is the blend of its devices' values. A failed or idle device counts as its last report, and a confirmed one is within its tolerance of that. The `status` sums up the devices' as in the table above.
 - **Waking.** `wake_at` is the first time at which a queued value or a deadline is due, and is none just when no device is pending. It's always in the future, short of the end of a Duration's range.
 - **Input.** Valid settings and calls are accepted. Others are refused, and change nothing. A time that goes backward counts as the latest one for spacing and deadlines. No call panics.
 
-Two rules are also proved of whole sessions, in [sessions.stet](sessions.stet).
+Three rules are also proved of whole sessions, in [sessions.stet](sessions.stet).
 - Whatever calls are made, a device is only sent the user's newest value, and never sooner than its spacing allows.
-- After a release, a caller who only ticks at each `wake_at` sends the value to every device, and nothing is pending after at most two ticks for each device. If a silent device is elsewhere, the control has then failed.
+- Once a device has failed with no report since its command, neither it nor the control is confirmed until it reports.
+- After a release, a caller who only ticks at each `wake_at` sends the value to every device, and nothing is pending after at most two ticks for each device. If no report comes, and a device is elsewhere or was already silent, the control has then failed.
 
 The proofs stop at the Update, so sending its commands and setting the timer are up to you. No rule relies on a check at run time.
 

@@ -14,23 +14,34 @@ pub type Stage = waiting | contested | confirmed | failed | closed
 // A request that has been sent.
 pub data Request { value: Value, stage: Stage, sent_at: Duration, deadline: Duration }
 
+// Whether a device has reported since its last command. It's silent from when a request fails with
+// no such report, until it next reports.
+pub type Contact = heard | unheard | silent
+
 pub type Link {
   pub readonly device: Device,
   pub readonly reported: Value? = none,
   // The newest value that the user chose, while it waits for its turn to be sent.
   pub readonly queued: Value? = none,
   pub readonly sent: Request? = none,
+  pub readonly contact: Contact = :unheard,
   trail: Trail,
 }
-  // A request is only confirmed for as long as the device's last report agrees with it.
+  // A request is only confirmed for as long as the device's last report agrees with it, and
+  // never while the device is silent.
   claim if @sent is some(request) and request.stage is :confirmed {
-    @reported is some(reported) and @device.agrees(reported, request.value)
+    @reported is some(reported)
+      and @device.agrees(reported, request.value)
+      and @contact is not :silent
   }
 
-  // Nor is it failed while that report agrees.
+  // Nor is it failed while that report agrees, unless the device is silent.
   claim if @sent is some(request) and request.stage is :failed and @reported is some(reported) {
-    not @device.agrees(reported, request.value)
+    not @device.agrees(reported, request.value) or @contact is :silent
   }
+
+  // A failure with no report since its command leaves the device silent.
+  claim if @sent is some(request) and request.stage is :failed { @contact is not :unheard }
 
 pub fn Link.new(take device: Device) -> Link { Link { device, trail: Trail() } }
 
@@ -80,6 +91,7 @@ pub fn Link.send_due(edit self, now: Duration) -> Value? {
   @trail.add(@device, value, @reported, now)
   @sent = Request { value, stage, sent_at: now, deadline: now + @device.timeout }
   @queued = none
+  if @contact is :heard { @contact = :unheard }
   value
 }
 
@@ -87,7 +99,9 @@ pub fn Link.send_due(edit self, now: Duration) -> Value? {
 pub fn Link.expire(edit self, now: Duration) {
   @trail.expire(now)
   if @sent is some(request) and request.is_open() and now >= request.deadline {
-    @sent = Request { ..request, stage: if @is_at(request.value) { :confirmed } else { :failed } }
+    stage: Stage = if @is_at(request.value) { :confirmed } else { :failed }
+    @sent = Request { ..request, stage }
+    if stage is :failed and @contact is :unheard { @contact = :silent }
   }
 }
 
@@ -106,6 +120,7 @@ pub fn Link.report(edit self, value: Value, now: Duration) {
   }
 
   @reported = value
+  @contact = :heard
 }
 
 // A report of the requested value confirms it, unless it echoes an earlier command with others
@@ -128,12 +143,14 @@ pub fn Link.dismiss_failure(edit self) {
   if edit @sent is some(request) and request.stage is :failed { request.stage = :closed }
 }
 
-// Whether the device's last report agrees with this value.
+// Whether the device's last report agrees with this value. A silent device could be anywhere.
 pub fn Link.is_at(self, value: Value) -> Bool {
   claim result
-    == (@reported is some(last) and -@device.tolerance <= last - value <= @device.tolerance)
+    == (@contact is not :silent
+      and @reported is some(last)
+      and -@device.tolerance <= last - value <= @device.tolerance)
 
-  @reported is some(reported) and @device.agrees(reported, value)
+  @contact is not :silent and @reported is some(reported) and @device.agrees(reported, value)
 }
 
 // Whether the device is expected to stay where it last said it was.
@@ -151,7 +168,7 @@ pub spec fn Link.is_ready(self, now: Duration) -> Bool {
   if @last_sent_at() is some(time) { now >= time + @device.spacing } else { true }
 }
 
-// Whether the newest request has run out of time, with the device somewhere else.
+// Whether the newest request has run out of time, with the device silent or somewhere else.
 pub spec fn Link.is_overdue(self, now: Duration) -> Bool {
   @queued is none
     and @status() is :pending

@@ -127,6 +127,8 @@ spec fn follows_its_request(before: Link, after: Link, input: Input, now: Durati
   heard = report_in(input, before)
   newest = choice_in(input) else before.queued
   after.reported == (heard else before.reported)
+    and after.contact
+      == contact_after(before, heard, is_sent: newest is not none and before.is_ready(now), now)
     and if newest is some(value) {
       after.shown() == value and (not before.is_ready(now) or has_just_sent(after, value, now))
     } else if before.sent is some(request) {
@@ -136,6 +138,20 @@ spec fn follows_its_request(before: Link, after: Link, input: Input, now: Durati
     } else {
       after.status() is :idle
     }
+}
+
+// A device goes silent just when a request runs out of time with no report since its command, and
+// no earlier one that agrees. Only its own report ends that. A report answers no command that goes
+// out in the same call.
+spec fn contact_after(before: Link, heard: Value?, is_sent: Bool, now: Duration) -> links.Contact {
+  goes_silent = before.contact is :unheard
+    and before.sent is some(request)
+    and request.is_open()
+    and now >= request.deadline
+    and not before.is_at(request.value)
+
+  if heard is none and (before.contact is :silent or goes_silent) { return :silent }
+  if is_sent { :unheard } else if heard is none { before.contact } else { :heard }
 }
 
 // A command gets one timeout to be answered in, unless the device is there already.
@@ -209,6 +225,7 @@ spec fn is_end_of_time(now: Duration) -> Bool { now + 1us == now }
 spec fn is_dismissed(before: Link, after: Link) -> Bool {
   after.device == before.device
     and after.reported == before.reported
+    and after.contact == before.contact
     and after.queued == before.queued
     and if before.sent is some(request) and request.stage is :failed {
       after.sent == Request { ..request, stage: :closed }
@@ -221,6 +238,7 @@ spec fn is_dismissed(before: Link, after: Link) -> Bool {
 spec fn is_requested(before: Link, after: Link, value: Value) -> Bool {
   after.device == before.device
     and after.reported == before.reported
+    and after.contact == before.contact
     and after.queued == value
     and after.sent == before.sent
 }
@@ -252,5 +270,6 @@ spec fn is_fresh(
         and link.reported is none
         and link.queued is none
         and link.sent is none
+        and link.contact is :unheard
     }
 }

@@ -57,6 +57,8 @@ fn never_trusts_a_silent_device(
   var is_unanswered = false, is_silent = false
   for (call, now) in calls {
     invariant which < control.links.size and control.links[which].device.id == id
+    invariant not is_unanswered or control.links[which].contact is not :heard
+    invariant not is_silent or control.links[which].contact is :silent
 
     update = make_call(edit control, call, now) catch _ { continue }
     if call is :report(device, _) and device == id {
@@ -105,13 +107,14 @@ spec fn input_of(control: Control, call: Call) -> Input {
 }
 
 // After a release in any state, a caller who only ticks at each `wake_at` sends the value to every
-// device, and comes to rest within two ticks for each. A silent device that's elsewhere has then
-// failed.
+// device, and comes to rest within two ticks for each. If no report comes, a device that's
+// elsewhere or was already silent has then failed.
 fn is_seen_through(edit control: Control, which: Size, value: Int, now: Duration) -> Bool {
   claim result
 
   member = control.members().get(which) else return true
   tolerance = control.links[which].device.tolerance
+  was_silent = control.links[which].contact is :silent
   var update = control.release(value, now) catch _ { return true }
   var was_sent =
     update.commands.any(command => command.device == member.device and command.value == value)
@@ -121,6 +124,7 @@ fn is_seen_through(edit control: Control, which: Size, value: Int, now: Duration
     invariant control.links[which].device.id == member.device
       and control.links[which].device.tolerance == tolerance
     invariant control.links[which].reported == member.reported
+    invariant not was_silent or control.links[which].contact is :silent
     invariant control.clock is some(time) and wakes_in_time(control.links, update.wake_at, time)
     invariant update.status == control.status()
     invariant is_underway(control.links[which], value, was_sent)
@@ -137,7 +141,7 @@ fn is_seen_through(edit control: Control, which: Size, value: Int, now: Duration
   is_there =
     member.reported is some(reported) and value - tolerance <= reported <= value + tolerance
   is_at_rest = update.wake_at is none and update.status is not :pending
-  was_sent and is_at_rest and (is_there or update.status is :failed)
+  was_sent and is_at_rest and ((is_there and not was_silent) or update.status is :failed)
 }
 
 spec fn ticks_left(link: Link) -> Int {

@@ -62,6 +62,10 @@ type Flurry {
   now: Duration = 0s,
   chosen: Int = 0,
   is_lost: Bool = false,
+  // Whether the lamp has reported since the last click.
+  has_answered: Bool = false,
+  // Whether an earlier click failed with no answer, and the lamp hasn't reported since.
+  is_silent: Bool = false,
   // Whether the control has left the user's value or failed, while the lamp had the last command.
   was_disturbed: Bool = false,
 }
@@ -82,9 +86,10 @@ fn Flurry.new(take lamp: Lamp, timeout: Duration, has_reported: Bool = true) -> 
 
 fn Flurry.watch(edit self, update: Update) {
   if update.value != @chosen or update.status is :failed {
-    // A lamp that has never reported, and has no need to move, can't confirm anything.
-    is_silent = update.value is none and @lamp.level == @lamp.target and @lamp.reports.is_empty()
-    if not @is_lost and not is_silent { @was_disturbed = true }
+    // A lamp that's silent or has never reported can't confirm anything, unless it has to move.
+    is_at_rest = @lamp.level == @lamp.target and @lamp.reports.is_empty()
+    cannot_confirm = (@is_silent or update.value is none) and is_at_rest
+    if not @is_lost and not cannot_confirm { @was_disturbed = true }
   }
 }
 
@@ -92,6 +97,8 @@ fn Flurry.wait_a_beat(edit self) {
   @now += beat
   @lamp.run(@now)
   while @lamp.reports.first() is some(report) and report.arrives_at <= @now {
+    @has_answered = true
+    @is_silent = false
     @watch(@control.report("lamp", @lamp.reports.remove(0).level, @now))
   }
 
@@ -101,6 +108,8 @@ fn Flurry.wait_a_beat(edit self) {
 // Makes two to five clicks, of which some are lost, and waits until everything is at rest.
 fn Flurry.play(edit self, edit rng: Rng) {
   for _ in 0..2 + rng.below(4) {
+    if @control.status() is :failed and not @has_answered { @is_silent = true }
+    @has_answered = false
     @chosen = rng.below(top + 1)
     @is_lost = rng.below(5) == 0
     for command in @control.release(@chosen, @now).commands {
@@ -132,4 +141,5 @@ test "a working lamp needs no more than its round trip plus one gap, even if it'
   var flurry = Flurry(lamp, lamp.round_trip + lamp.gap + 1ms, has_reported: rng.below(2) == 0)
   flurry.play(edit rng)
   expect not flurry.was_disturbed
+  if flurry.is_silent { expect flurry.control.status() == :failed }
 }

@@ -34,6 +34,10 @@ type Lamp {
   reports: Wire,
   // Whether somebody else has ever set it.
   was_overridden: Bool = false,
+  // Whether a report has arrived since its last command was sent.
+  has_answered: Bool = false,
+  // Whether it has failed with no answer, and no report has arrived since.
+  is_silent: Bool = false,
 }
 
 fn random_lamp(id: Str, loss_percent: Int, edit rng: Rng) -> Lamp {
@@ -123,8 +127,15 @@ fn Room.apply(edit self, update: Update) {
   @latest = update
   for command in update.commands {
     for edit lamp in @lamps {
-      if lamp.id == command.device { lamp.commands.send(command.value, @now, edit @rng) }
+      if lamp.id != command.device { continue }
+      lamp.commands.send(command.value, @now, edit @rng)
+      lamp.has_answered = false
     }
+  }
+
+  for index, member in @control.members() {
+    edit lamp = @lamps[index]
+    if member.status is :failed and not lamp.has_answered { lamp.is_silent = true }
   }
 }
 
@@ -140,6 +151,8 @@ fn Room.wait(edit self, time: Duration) {
     for index in 0..@lamps.size {
       @lamps[index].run(@now, edit @rng)
       while @lamps[index].reports.receive(@now) is some(value) {
+        @lamps[index].has_answered = true
+        @lamps[index].is_silent = false
         update = @control.report(@lamps[index].id, value, @now)
         @heard.push(Effect { before: @latest, after: update })
         @apply(update)
@@ -196,14 +209,17 @@ test "a fade that turns around near an earlier command's value is still progress
   expect not room.was_disturbed
 }
 
-test "when commands are lost, just the lamps that missed the last value end up failed" {
+test "when commands are lost, just the lamps that missed the last value or went silent fail" {
   set_time_limit(120s)
-  var room = Room(each(0..500), loss_percent: 40)
+
+  // Run 2175 is the first in which a silent lamp is already at the last value.
+  var room = Room(each(0..2500), loss_percent: 40)
   room.play()
   for index, member in room.control.members() {
     lamp = room.lamps[index]
     expect member.reported == lamp.level
-    expect member.status == if lamp.is_at(room.chosen) { :confirmed } else { :failed }
+    is_confirmed = lamp.is_at(room.chosen) and not lamp.is_silent
+    expect member.status == if is_confirmed { :confirmed } else { :failed }
   }
 }
 
