@@ -296,3 +296,26 @@ test "a dead device still confirms its last report until a request to it has fai
   expect plug.release(0, 2m + 1s).shows(0, :pending)
   expect plug.tick(3m).shows(0, :confirmed)
 }
+
+test "a lamp that rounds full brightness past the range has obeyed" {
+  var dimmer = slider(0, 255, [Device { id: "lamp", tolerance: 5 }])
+  _ = dimmer.report("lamp", 100, 0s)
+  _ = dimmer.release(255, 1s)
+  expect dimmer.report("lamp", 260, 1300ms).shows(255, :confirmed)
+  expect dimmer.members() == [Member { device: "lamp", reported: 255, status: :confirmed }]
+  expect dimmer.report("lamp", 261, 1400ms) fails :out_of_range(261)
+  expect dimmer.release(256, 1400ms) fails :out_of_range(256)
+  expect dimmer.drag(256, 1400ms) fails :out_of_range(256)
+}
+
+test "each device may only report past the range by its own tolerance" {
+  var group = slider(155, 300, [Device { id: "a", tolerance: 5 }, Device { id: "b" }])
+  expect group.report("a", 150, 0s).shows(155, :idle)
+  expect group.report("a", 149, 0s) fails :out_of_range(149)
+  expect group.report("b", 154, 0s) fails :out_of_range(154)
+}
+
+test "an unknown device has no tolerance, so its report past the range is out of range" {
+  var dimmer = slider(0, 255, [Device { id: "lamp", tolerance: 5 }])
+  expect dimmer.report("fan", 256, 0s) fails :out_of_range(256)
+}
