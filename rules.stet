@@ -20,6 +20,7 @@ spec fn keeps_the_rules(
     and (every i, link in before.links { follows_its_request(link, after.links[i], input, time) })
     and wakes_in_time(after.links, update.wake_at, time)
     and update.value == after.value()
+    and is_in_range(update.value, after.low, after.high)
     and update.status == after.status()
     and groups.sums_up(update.status, after.links)
     and (after.is_held() or groups.is_blend(update.value, after.links, after.blend))
@@ -49,6 +50,17 @@ spec fn keeps_its_setup(before: Control, after: Control) -> Bool {
     and after.blend == before.blend
     and after.links.size == before.links.size
     and every i, link in before.links { after.links[i].device == link.device }
+}
+
+spec fn is_in_range(value: Value?, low: Value, high: Value) -> Bool {
+  if value is some(known) { low <= known <= high } else { true }
+}
+
+// These are all the values that a device can give the control to draw.
+spec fn stays_in_range(link: Link, low: Value, high: Value) -> Bool {
+  is_in_range(link.reported, low, high)
+    and is_in_range(link.queued, low, high)
+    and is_in_range(link.sent?.value, low, high)
 }
 
 spec fn other_end(control: Control) -> Value {

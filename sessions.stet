@@ -144,6 +144,30 @@ fn is_seen_through(edit control: Control, which: Size, value: Int, now: Duration
   was_sent and is_at_rest and ((is_there and not was_silent) or update.status is :failed)
 }
 
+// Wherever in the range the user lets go, a device that answers within its tolerance has obeyed.
+// Its report is accepted, agrees with the request, and leaves it pending or confirmed.
+fn accepts_any_rounding(
+  edit control: Control,
+  which: Size,
+  value: Value,
+  answer: Int,
+  released_at: Duration,
+  answered_at: Duration,
+) -> Bool {
+  claim result
+
+  device = (control.links.get(which) else return true).device
+  (lowest, highest) = (value - device.tolerance, value + device.tolerance)
+  if not lowest <= answer <= highest { return true }
+
+  _ = control.release(value, released_at) catch _ { return true }
+  _ = control.report(device.id, answer, answered_at) catch _ { return false }
+  member = control.members()[which]
+  member.reported is some(reported)
+    and lowest <= reported <= highest
+    and member.status is :pending | :confirmed
+}
+
 spec fn ticks_left(link: Link) -> Int {
   if link.queued is not none { 2 } else if link.status() is :pending { 1 } else { 0 }
 }

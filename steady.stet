@@ -87,6 +87,8 @@ pub type Control {
 }
   claim not @links.is_empty() and has_distinct_ids(@links)
   claim every link in @links { link.device.timeout > 0s }
+  claim @low < @high and every link in @links { stays_in_range(link, @low, @high) }
+  claim if @grip is :held(value) { is_in_range(value, @low, @high) }
   claim every pub method { keeps_its_setup(old self, self) }
 
   // Only a gesture takes hold of the control, moves it in the hand or lets it go.
@@ -286,6 +288,8 @@ export fn Control.members(self) -> List<Member> {
 export fn Control.is_held(self) -> Bool { @grip is :held(_) }
 
 fn Control.release_at(edit self, value: Value, now: Duration) -> Update {
+  proved require @low <= value <= @high
+
   claim keeps_the_rules(old self, self, :choice(value), now, result) and not @is_held()
   claim every link in @links { is_sent_or_queued(value, link, result.commands) }
 
@@ -295,6 +299,8 @@ fn Control.release_at(edit self, value: Value, now: Duration) -> Update {
 }
 
 fn Control.request(edit self, value: Value) {
+  proved require @low <= value <= @high
+
   claim identical(self, Control { ..old self, links: @links }) and @links.size == (old @links).size
   claim every i, before in old @links { is_requested(before, @links[i], value) }
 

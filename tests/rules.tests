@@ -253,3 +253,29 @@ test "a call with an old time does just what it would at the latest one" (
     expect take_step(edit late, step, stamp) == take_step(edit punctual, step, now)
   }
 }
+
+type Overshoot = Int where 0 <= it <= 2
+
+test "a report that's just past an end does what one of that end would, and others do nothing" (
+  steps: List<(Step, Overshoot)>,
+  blend: Blend,
+) {
+  var plain = steady.slider(0, 6, pair, blend), overshot = copy plain
+  var now = 0s
+  for (step, overshoot) in steps {
+    if step is :wait(tenths) { now += 100ms * tenths }
+    if step is :report(which, level) and level is 0 | 6 {
+      device = pair[which]
+      past = if level == 0 { -overshoot } else { 6 + overshoot }
+      if overshoot <= device.tolerance {
+        expect overshot.report(device.id, past, now) == take_step(edit plain, step, now)
+      } else {
+        expect overshot.report(device.id, past, now) fails :out_of_range(_)
+      }
+    } else {
+      expect take_step(edit overshot, step, now) == take_step(edit plain, step, now)
+    }
+
+    expect overshot.members() == plain.members()
+  }
+}
