@@ -5,7 +5,6 @@
 - **Should our own command still count, if it lands after somebody has overtaken its confirmation?** A request can be confirmed before its command arrives: the device was there already, or somebody else's fade passed through the value. If their change then shows, we close the request. When the command lands, the control follows the device back to the value, fade and all, and says `idle`. That bends rule 5, but keeping the request open would show a failure whenever somebody changes a device just after such a request. If the command is lost instead, the control stays `idle` at their value, and shows no failure.
 - **Should a confirmed request fail, if somebody then sets a value that our commands could explain?** Click 90 and then 60 on a lamp at 20 that only reports the 60. If somebody sets 30 two seconds later, the control stays at 60 for another timeout, and then shows 30 as `failed`. It could say `idle`, but then so would a lost command whose value an earlier fade had passed through.
 - **Should a toggle go by a device that has failed?** It goes by what's drawn. So if an unplugged lamp last said "on", its group's switch keeps coming back to on, and each tap sends "off". Only a second tap before the failure turns the others on. A toggle could leave out failed devices, but it would then send "on" from a switch that's drawn as on.
-- **Should a report just outside the range count?** It's refused. So on a slider up to 255, a lamp that rounds 255 to 260 fails, and the control goes back to its old value, unless the caller clamps the report. We could clamp it ourselves if it's within the tolerance.
 
 ## Rules that must always hold
 1. No report moves a control while I'm holding it.
@@ -15,9 +14,12 @@
 5. Echoes of my own commands, and the fades between them, don't move the control. Somebody else's change does.
 6. The control doesn't lie to me: once nothing is pending, it shows what the devices last reported, give or take their rounding.
 7. A device that has gone silent never confirms a request until I hear from it again.
+8. A device that rounds my value past an end of the range, within its tolerance, has obeyed me, and the control never draws a value outside its range.
 
 ## Other rules
 - A device goes silent at a command's deadline even if a newer value is waiting for its turn, so that no failure shows. A command that's followed by another before its deadline never fails, so it makes no device silent.
+- Since a report that's just past an end counts as that end, it confirms any request that the end would. A fade's step from one such value to another counts as a repeat, and earns no more time.
+- An unknown device's report is refused as out of range if it is, and otherwise as unknown.
 - A report is no answer to a command that the same call sends.
 - A report is put down to our own command if it matches a recent one, or lies on the way to one that's unanswered. An outside change to such a value is shown when the request times out, and as a failure.
 - If we send a command within a timeout of somebody else's change, further changes in their direction count as on the way to it too, since they may be the rest of a fade.

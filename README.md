@@ -46,7 +46,7 @@ For JavaScript, build with `stet build steady.stet --lib js -o dist/js`. Names a
 | `dismiss_failure(now)` | The user has seen the failure. |
 | `members()` | Gives each device's last report and status, to say which one failed. |
 
-A value outside the range, or an unknown device, is refused and changes nothing. That goes for reports too, so if a device can round past an end of the range, clamp what it reports.
+A value outside the range, or an unknown device, is refused and changes nothing. But a report that's past an end by no more than its device's tolerance counts as a report of that end, in `members` too. So a lamp that rounds 255 to 260 has obeyed.
 
 | A Device's setting | Default | Meaning |
 |-|-|-|
@@ -78,12 +78,14 @@ These are proved of every call, in any state and for a group of any size. [rules
 - **Confirming.** A device is only confirmed while its last report is within its tolerance of the request, and only failed while it isn't or the device is silent. That report may be from before the request.
 - **Silence.** A device goes silent just when a request fails with no report since its command, and only its own accepted report ends that. A silent device is never confirmed.
 - **Drawing.** Unless the control is held, an Update's `value` is the blend of its devices' values. A failed or idle device counts as its last report, and a confirmed one is within its tolerance of that. The `status` sums up the devices' as in the table above.
+- **Range.** No Update draws a value outside the range. A report within its device's tolerance of the range is accepted, and recorded as the nearest value inside it.
 - **Waking.** `wake_at` is the first time at which a queued value or a deadline is due, and is none just when no device is pending. It's always in the future, short of the end of a Duration's range.
 - **Input.** Valid settings and calls are accepted. Others are refused, and change nothing. A time that goes backward counts as the latest one for spacing and deadlines. No call panics.
 
-Three rules are also proved of whole sessions, in [sessions.stet](sessions.stet).
+Four rules are also proved of whole sessions, in [sessions.stet](sessions.stet).
 - Whatever calls are made, a device is only sent the user's newest value, and never sooner than its spacing allows.
 - Once a device has failed with no report since its command, neither it nor the control is confirmed until it reports.
+- If a device answers a release within its tolerance, even past an end of the range, that report is accepted and agrees with the request, and the device is pending or confirmed.
 - After a release, a caller who only ticks at each `wake_at` sends the value to every device, and nothing is pending after at most two ticks for each device. If no report comes, and a device is elsewhere or was already silent, the control has then failed.
 
 The proofs stop at the Update, so sending its commands and setting the timer are up to you. No rule relies on a check at run time.

@@ -56,6 +56,21 @@ spec fn is_in_range(value: Value?, low: Value, high: Value) -> Bool {
   if value is some(known) { low <= known <= high } else { true }
 }
 
+// Whether the device could have rounded some value in the range to this one.
+spec fn may_report(device: Device, value: Int, low: Value, high: Value) -> Bool {
+  low - value <= device.tolerance and value - high <= device.tolerance
+}
+
+spec fn nearest_in_range(control: Control, value: Int) -> Value {
+  if value < control.low {
+    control.low
+  } else if value > control.high {
+    control.high
+  } else {
+    value
+  }
+}
+
 // These are all the values that a device can give the control to draw.
 spec fn stays_in_range(link: Link, low: Value, high: Value) -> Bool {
   is_in_range(link.reported, low, high)

@@ -101,7 +101,7 @@ spec fn input_of(control: Control, call: Call) -> Input {
     :drag(value) => drag_to(control, Value.of(value) else 0)
     :release(value) => :choice(Value.of(value) else 0)
     :toggle => :choice(other_end(control))
-    :report(device, value) => :report(device, Value.of(value) else 0)
+    :report(device, value) => :report(device, nearest_in_range(control, value))
     :dismiss => :dismissal
   }
 }

@@ -188,12 +188,16 @@ export fn Control.let_go(edit self, now: Duration) -> Update {
   @tick(now)
 }
 
-// A device has said what its value is.
+// A device has said what its value is. One that's past an end of the range, by no more than the
+// device's tolerance, counts as that end.
 export fn Control.report(edit self, device: Str, value: Int, now: Duration) -> Update
     fails InputError {
-  claim succeeds == (@low <= value <= @high and (old @links).any(link => link.device.id == device))
+  claim succeeds == any link in old @links {
+    link.device.id == device and may_report(link.device, value, @low, @high)
+  }
+
   claim if succeeds {
-    keeps_the_rules(old self, self, :report(device, value), now, result)
+    keeps_the_rules(old self, self, :report(device, nearest_in_range(old self, value)), now, result)
   }
 
   claim if succeeds {
@@ -207,10 +211,12 @@ export fn Control.report(edit self, device: Str, value: Int, now: Duration) -> U
     @is_held() and @value() == (old self).value() and result.value == @value()
   }
 
-  reported = @checked(value)
-  index = @links.find_where(link => link.device.id == device) else fail :unknown_device(device)
+  found = @links.find_where(link => link.device.id == device)
+  tolerance = found.map(index => @links[index].device.tolerance) else 0
+  if not @low - tolerance <= value <= @high + tolerance { fail :out_of_range(value) }
+  index = found else fail :unknown_device(device)
   time = @time_at(now)
-  @links[index].report(reported, time)
+  @links[index].report(value.clamp(@low, @high), time)
   @tick(now)
 }
 

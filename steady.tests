@@ -315,6 +315,15 @@ test "each device may only report past the range by its own tolerance" {
   expect group.report("b", 154, 0s) fails :out_of_range(154)
 }
 
+test "a device may round past the ends of the widest range" {
+  (low, high) = (devices.min_value, devices.max_value)
+  var control = slider(low, high, [Device { id: "a", tolerance: 5 }])
+  expect control.report("a", high + 5, 0s).shows(high, :idle)
+  expect control.report("a", low - 5, 0s).shows(low, :idle)
+  too_far = each(low - 6, high + 6, Int.min_value(), Int.max_value())
+  expect control.report("a", too_far, 0s) fails :out_of_range(_)
+}
+
 test "an unknown device has no tolerance, so its report past the range is out of range" {
   var dimmer = slider(0, 255, [Device { id: "lamp", tolerance: 5 }])
   expect dimmer.report("fan", 256, 0s) fails :out_of_range(256)

@@ -15,6 +15,7 @@ assert.deepEqual(dimmer.report("lamp", 79, 1700), {
   wakeAt: null,
 });
 assert.throws(() => dimmer.report("lamp", 255, 1800), InputError);
+assert.equal(dimmer.report("lamp", 101, 1900).value, 100);
 
 // A browser's clock has fractions of a millisecond.
 assert.equal(onOff([{ id: "plug" }]).toggle(12.3456789).value, 1);
