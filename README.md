@@ -51,7 +51,7 @@ A value outside the range, or an unknown device, is refused and changes nothing.
 | A Device's setting | Default | Meaning |
 |-|-|-|
 | `spacing` | 200 ms | The least time between two commands. Only the newest value waits for its turn. |
-| `timeout` | 3 s | How long an answer, or the next step of a fade, may take. Make it longer than the round trip plus the gap between two steps, or plus two gaps if you poll a device that's moving. |
+| `timeout` | 3 s | How long an answer, or the next step of a fade, may take. Make it longer than the round trip plus the gap between two steps, or plus two gaps if you poll a device that's moving. If it can round past the range, add the time that it takes to fade back in. |
 | `tolerance` | 0 | How far it may round. For steps of 10, that's 5 if it takes the nearest, and 9 if it rounds up or down. |
 | `reports_out_of_order` | false | Whether a fade's steps can follow the report of its end, as when a lamp announces its target first. |
 

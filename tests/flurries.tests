@@ -2,7 +2,7 @@
 // levels, so the steps of its fades keep passing for answers to other commands.
 
 import random { Rng }
-import steady { Control, Device, Update }
+import steady { Control, Device, Update, Value }
 
 const top = 8
 const beat = 1s
@@ -24,9 +24,9 @@ type Lamp {
   reports: List<Report> = [],
 }
 
-fn random_lamp(edit rng: Rng) -> Lamp {
+fn random_lamp(edit rng: Rng, high: Value = top) -> Lamp {
   step = [1, 2, 4, 4][rng.below(4)]
-  level = rng.below(top + 1)
+  level = rng.below(high + 1)
   Lamp {
     level,
     target: level,
@@ -59,6 +59,8 @@ fn Lamp.run(edit self, now: Duration) {
 type Flurry {
   lamp: Lamp,
   control: Control,
+  // The end of the slider's range.
+  high: Value,
   now: Duration = 0s,
   chosen: Int = 0,
   is_lost: Bool = false,
@@ -70,7 +72,12 @@ type Flurry {
   was_disturbed: Bool = false,
 }
 
-fn Flurry.new(take lamp: Lamp, timeout: Duration, has_reported: Bool = true) -> Flurry {
+fn Flurry.new(
+  take lamp: Lamp,
+  timeout: Duration,
+  has_reported: Bool = true,
+  high: Value = top,
+) -> Flurry {
   device = Device {
     id: "lamp",
     spacing: 0s,
@@ -79,9 +86,9 @@ fn Flurry.new(take lamp: Lamp, timeout: Duration, has_reported: Bool = true) -> 
     reports_out_of_order: lamp.announces_target,
   }
 
-  var control = steady.slider(0, top, [device])
+  var control = steady.slider(0, high, [device])
   if has_reported { _ = control.report("lamp", lamp.level, 0s) }
-  Flurry { lamp, control }
+  Flurry { lamp, control, high }
 }
 
 fn Flurry.watch(edit self, update: Update) {
@@ -110,7 +117,7 @@ fn Flurry.play(edit self, edit rng: Rng) {
   for _ in 0..2 + rng.below(4) {
     if @control.status() is :failed and not @has_answered { @is_silent = true }
     @has_answered = false
-    @chosen = rng.below(top + 1)
+    @chosen = rng.below(@high + 1)
     @is_lost = rng.below(5) == 0
     for command in @control.release(@chosen, @now).commands {
       if not @is_lost { @lamp.obey(command.value, @now) }
@@ -142,4 +149,22 @@ test "a working lamp needs no more than its round trip plus one gap, even if it'
   flurry.play(edit rng)
   expect not flurry.was_disturbed
   if flurry.is_silent { expect flurry.control.status() == :failed }
+}
+
+test "a lamp that rounds past the range only needs the extra time that it takes to fade back in" {
+  set_time_limit(120s)
+  high: Value = each(5..top)
+  var rng = random.new(each(0..20_000))
+  lamp = random_lamp(edit rng, high)
+  way_back = lamp.gap * (top - high).ceil_div(lamp.speed)
+  var flurry = Flurry(lamp, lamp.round_trip + lamp.gap + way_back + 1ms, high: high)
+  flurry.play(edit rng)
+  expect not flurry.was_disturbed
+
+  is_there = (min(flurry.lamp.level, high) - flurry.chosen).abs() <= lamp.tolerance()
+  if not is_there or flurry.is_silent {
+    expect flurry.control.status() is :failed
+  } else {
+    expect flurry.control.status() is :confirmed
+  }
 }
