@@ -77,7 +77,7 @@ These are proved of every call, in any state and for a group of any size. [rules
 - **Failing.** If the deadline comes with the device elsewhere or silent, the device and the control are marked as failed. The device stays failed until a new request, a report that agrees, or `dismiss_failure`, which clears every failed device. An idle device stays idle until a new request.
 - **Confirming.** A device is only confirmed while its last report is within its tolerance of the request, and only failed while it isn't or the device is silent. That report may be from before the request.
 - **Silence.** A device goes silent just when a request fails with no report since its command, and only its own accepted report ends that. A silent device is never confirmed.
-- **Drawing.** Unless the control is held, an Update's `value` is the blend of its devices' values. A failed or idle device counts as its last report, and a confirmed one is within its tolerance of that. The `status` sums up the devices' as in the table above.
+- **Drawing.** Unless the control is held, an Update's `value` is the blend of its devices' values. A failed or idle device counts as its last report, and a confirmed one is within its tolerance of that. The `status` sums up the devices' as in the table above. Held or not, `is_mixed` is true just when two devices' values differ.
 - **Range.** No Update draws a value outside the range. A report within its device's tolerance of the range is accepted, and recorded as the nearest value inside it.
 - **Waking.** `wake_at` is the first time at which a queued value or a deadline is due, and is none just when no device is pending. It's always in the future, short of the end of a Duration's range.
 - **Input.** Valid settings and calls are accepted. Others are refused, and change nothing. A time that goes backward counts as the latest one for spacing and deadlines. No call panics.
@@ -93,6 +93,6 @@ The proofs stop at the Update, so sending its commands and setting the timer are
 ## What's only tested
 - Telling echoes and fades from outside changes. So it's only tested that an echo leaves a control still when it isn't held, that an outside change or a confirmation shows before the deadline, and that a later outside change makes a confirmed request idle and not failed.
 - Which reports earn a fade more time. So it's only tested that a slow fade doesn't fail, and that a device which keeps reporting can't keep a request pending forever.
-- `is_mixed`, `on_off`, which error a refusal gives, and calls from JavaScript.
+- `on_off`, which error a refusal gives, and calls from JavaScript.
 
 The tests use examples, generated steps, and simulated lamps that lag, fade, round, lose commands and get set by somebody else before, during and after a request. No real device has been tried. [NOTES.md](NOTES.md) says what happens when a report could mean two things.

@@ -29,10 +29,21 @@ pub fn overall_status(links: [Link]) -> Status {
 }
 
 pub fn is_mixed(links: [Link]) -> Bool {
+  claim result == values_differ(links)
+
   blended_value(links, :lowest) != blended_value(links, :highest)
 }
 
-pub fn first_wake(links: [Link]) -> Duration? { links.filter_map(link => link.wake_at()).min() }
+pub fn first_wake(links: [Link]) -> Duration? {
+  claim if result is some(first) {
+    (any link in links { link.wake_at() == first })
+      and every link in links { (link.wake_at() else first) >= first }
+  } else {
+    every link in links { link.wake_at() is none }
+  }
+
+  links.filter_map(link => link.wake_at()).min()
+}
 
 fn average(values: [Value]) -> Value? {
   claim (result is none) == values.is_empty()
@@ -49,7 +60,7 @@ fn average(values: [Value]) -> Value? {
   Int((total + count / 2).floor_div(count))
 }
 
-// The claims about a control's value and status are written in these terms.
+// The claims about what a control shows are written in these terms.
 
 // A device whose request has failed, or that has none, counts as whatever it last reported.
 spec fn share_of(link: Link) -> Value? {
@@ -66,6 +77,11 @@ pub spec fn is_blend(blended: Value?, links: [Link], blend: Blend) -> Bool {
       :highest => every share in shares { share <= value }
       :lowest => every share in shares { share >= value }
     }
+}
+
+pub spec fn values_differ(links: [Link]) -> Bool {
+  shares = links.filter_map(link => share_of(link))
+  any share in shares { share != shares[0] }
 }
 
 spec fn is_rounded_mean(mean: Int, total: Int, count: Int) -> Bool {

@@ -24,6 +24,7 @@ spec fn keeps_the_rules(
     and update.status == after.status()
     and groups.sums_up(update.status, after.links)
     and (after.is_held() or groups.is_blend(update.value, after.links, after.blend))
+    and update.is_mixed == groups.values_differ(after.links)
     and (choice_in(input) is none or update.value == choice_in(input))
 }
 

@@ -26,6 +26,7 @@ fn is_never_flooded_or_misled(
       and control.links[which].last_sent_at() == sent_at
     invariant control.links[which].queued is none or control.links[which].queued == chosen
 
+    spec before = control.links[which]
     held_at = if control.is_held() { control.value() } else { none }
     update = make_call(edit control, call, now) catch _ { continue }
     time = max(now, clock else now)
@@ -35,6 +36,7 @@ fn is_never_flooded_or_misled(
     }
 
     if update.commands.first_where(command => command.device == device.id) is some(command) {
+      prove before.is_ready(time) and control.links[which].last_sent_at() == time
       if command.value != chosen { return false }
       if sent_at is some(last) and time < last + device.spacing { return false }
       sent_at = time

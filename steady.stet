@@ -257,6 +257,7 @@ export fn Control.tick(edit self, now: Duration) -> Update {
   time = @time_at(now)
   @clock = time
   commands = advance(edit @links, time)
+  prove wakes_in_time(@links, groups.first_wake(@links), time)
   Update {
     value: @value(),
     status: @status(),

@@ -328,3 +328,20 @@ test "an unknown device has no tolerance, so its report past the range is out of
   var dimmer = slider(0, 255, [Device { id: "lamp", tolerance: 5 }])
   expect dimmer.report("fan", 256, 0s) fails :out_of_range(256)
 }
+
+test "a held group is mixed until it's dragged" {
+  var group = slider(0, 100, [Device { id: "a" }, Device { id: "b" }])
+  _ = group.report("a", 20, 0s)
+  _ = group.report("b", 80, 0s)
+  pressed = group.press(1s)
+  expect pressed.value == 50 and pressed.is_mixed
+  dragged = group.drag(60, 1100ms)
+  expect dragged.value == 60 and not dragged.is_mixed
+}
+
+test "a group is mixed even if its average rounds to its highest value" {
+  var group = slider(0, 100, [Device { id: "a" }, Device { id: "b" }])
+  _ = group.report("a", 50, 0s)
+  update = group.report("b", 51, 0s)
+  expect update.value == 51 and update.is_mixed
+}
