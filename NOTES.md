@@ -1,17 +1,14 @@
 # Notes
 
 ## Open questions
-- **What if the last report looks like an old echo, and nothing follows it?** Without command identifiers, that could be a report that was overtaken, a command that was overtaken, or a person who chose that very value. The control stays still until the timeout, and then believes the report and shows a failure.
-- **Should our own command still count, if it lands after somebody has overtaken its confirmation?** A request can be confirmed before its command arrives: the device was there already, or somebody else's fade passed through the value. If their change then shows, we close the request. When the command lands, the control follows the device back to the value, fade and all, and says `idle`. That bends rule 5, but keeping the request open would show a failure whenever somebody changes a device just after such a request. If the command is lost instead, the control stays `idle` at their value, and shows no failure.
-- **Should a confirmed request fail, if somebody then sets a value that our commands could explain?** Click 90 and then 60 on a lamp at 20 that only reports the 60. If somebody sets 30 two seconds later, the control stays at 60 for another timeout, and then shows 30 as `failed`. It could say `idle`, but then so would a lost command whose value an earlier fade had passed through.
-- **Should a toggle go by a device that has failed?** It goes by what's drawn. So if an unplugged lamp last said "on", its group's switch keeps coming back to on, and each tap sends "off". Only a second tap before the failure turns the others on. A toggle could leave out failed devices, but it would then send "on" from a switch that's drawn as on.
+None.
 
 ## Rules that must always hold
 1. No report moves a control while I'm holding it.
 2. The value that I let go at is always sent, to every device, unless I choose a newer one first.
 3. If my request is never confirmed, the control goes back to what the device last reported, and says that it failed.
 4. A device is only sent values that I chose, and never faster than it can take them.
-5. Echoes of my own commands, and the fades between them, don't move the control. Somebody else's change does.
+5. Echoes of my own commands, and the fades between them, don't move the control. Somebody else's change does. The exception is a request that somebody overtook after its confirmation: if its command lands later, the control follows the device back, fade and all.
 6. The control doesn't lie to me: once nothing is pending, it shows what the devices last reported, give or take their rounding.
 7. A device that has gone silent never confirms a request until I hear from it again.
 8. A device that rounds my value past an end of the range, within its tolerance, has obeyed me, and the control never draws a value outside its range.
@@ -25,7 +22,10 @@
 - If we send a command within a timeout of somebody else's change, further changes in their direction count as on the way to it too, since they may be the rest of a fade.
 - Any other change is shown at once, unless the control is held or has a value waiting to be sent. A pending request still gets its full time, since its command may be on the way.
 - Once an outside change has been shown during a request, the control follows every report, even a step of our own fade, until one agrees with the request.
-- A request that was dismissed, or overtaken after its confirmation, stays `idle` even if the device comes back to its value.
+- A request that was dismissed stays `idle`, even if the device comes back to its value.
+- A request can be confirmed before its command arrives, if the device was there already or somebody else's fade passed through the value. One that's overtaken after its confirmation stays closed, and so `idle`, even if its command lands later or is lost.
+- A last report that looks like an old echo is believed at the timeout, as a failure. Until then the control stays still.
+- A confirmed request may fail if somebody soon sets a value that our commands could explain. Click 90 and then 60 on a lamp at 20 that only reports the 60. If somebody sets 30 two seconds later, the control stays at 60 for another timeout, and then shows 30 as `failed`.
 - A late echo or a step of a fade turns `confirmed` back to `pending`, without moving the control.
 - On, off, on is confirmed by its last echo. If the device sends fewer, it's confirmed at the timeout, provided that the last report agrees.
 - A fade gets more time for as long as it keeps getting nearer. One that stalls or wobbles fails. A device's first report ever may count as such a step.
@@ -34,6 +34,6 @@
 - A drag to the value that's already held sends nothing. A release is sent even if a drag has just sent that value, and waits for the spacing like any command.
 - A command is never retried, and a failed one isn't undone.
 - A control has no value until a device reports or the user chooses one. A group's blend leaves out devices that have none.
-- A toggle goes to the low end from anywhere above it, and otherwise to the high end.
+- A toggle goes to the low end from anywhere above it, and otherwise to the high end. It goes by what's drawn, failed devices included, since a lamp that only lost its "off" needs another.
 - A time that's earlier than the last call's counts as the last call's.
 - Controls know nothing of each other. If two share a device, both need its reports, each spaces out only its own commands, and each sees the other's as outside changes.

@@ -57,6 +57,8 @@ A value outside the range, or an unknown device, is refused and changes nothing.
 
 With several devices, each request goes to all of them, each at its own pace. When they differ, `is_mixed` is true and the value is their `:average` (a slider's default), `:highest` (a switch's) or `:lowest`.
 
+A toggle goes by what's drawn, failed devices included. So a dead lamp that last said "on" can keep its group's switch on, and each tap then sends "off". `release` still sends either end.
+
 | Status | Meaning |
 |-|-|
 | `failed` | Some device didn't reach the value in time, or stayed silent, so its last report is used. This lasts until a new request, a late confirmation or `dismiss_failure`. |

@@ -345,3 +345,38 @@ test "a group is mixed even if its average rounds to its highest value" {
   update = group.report("b", 51, 0s)
   expect update.value == 51 and update.is_mixed
 }
+
+test "a request that's overtaken after its confirmation stays closed, whatever its command does" {
+  var dimmer = dimmer_at(50)
+  expect dimmer.release(50, 1s).shows(50, :confirmed)
+  expect dimmer.report("lamp", 80, 1100ms).shows(80, :idle)
+  lands = each(true, false)
+  if lands {
+    expect dimmer.report("lamp", 65, 1500ms).shows(65, :idle)
+    expect dimmer.report("lamp", 50, 1600ms).shows(50, :idle)
+  }
+
+  expect dimmer.tick(1m).shows(if lands { 50 } else { 80 }, :idle)
+}
+
+test "a confirmed request fails if somebody soon sets a value that our commands could explain" {
+  var dimmer = dimmer_at(20)
+  _ = dimmer.release(90, 1s)
+  _ = dimmer.release(60, 1200ms)
+  expect dimmer.report("lamp", 60, 1500ms).shows(60, :confirmed)
+  expect dimmer.report("lamp", 30, 3500ms).shows(60, :pending)
+  expect dimmer.tick(6500ms).shows(30, :failed)
+}
+
+test "a dead lamp keeps its group's switch on, but a release still sends either end" {
+  var group = on_off([Device { id: "live" }, Device { id: "dead" }])
+  _ = group.report("live", 0, 0s)
+  _ = group.report("dead", 1, 0s)
+  for now in [10s, 20s] {
+    expect group.toggle(now).sends([0, 0])
+    expect group.tick(now + 3s).shows(1, :failed)
+  }
+
+  end: Value = each(0, 1)
+  expect group.release(end, 30s).sends([end, end])
+}
