@@ -14,7 +14,7 @@ None.
 8. A device that rounds my value past an end of the range, within its tolerance, has obeyed me, and the control never draws a value outside its range.
 
 ## Other rules
-- A device goes silent at a command's deadline even if a newer value is waiting for its turn, so that no failure shows. A command that's followed by another before its deadline never fails, so it makes no device silent.
+- A device goes silent at a command's deadline even if a newer value is waiting for its turn, though the control then stays `pending`. A command that's followed by another command before its deadline never fails, so it makes no device silent.
 - Since a report that's just past an end counts as that end, it confirms any request that the end would. A fade's step from one such value to another counts as a repeat, and earns no more time.
 - An unknown device's report is refused as out of range if it is, and otherwise as unknown.
 - A report is no answer to a command that the same call sends.
