@@ -1,17 +1,20 @@
 # Notes
 
 ## Open questions
-None.
+- Should rule 5 outlast going offline? A confirmed request then becomes `idle`, so a late echo or a fade's step that brings the device back moves the control. I read rule 5 as covering requests that still stand, since the control also follows echoes after a failure or a dismissal. The other way is to reopen the request, but a lamp that obeyed and then lost power could then fail.
 
 ## Rules that must always hold
 1. No report moves a control while I'm holding it.
 2. The value that I let go at is always sent, to every device, unless I choose a newer one first.
-3. If my request is never confirmed, the control goes back to what the device last reported, and says that it failed.
+3. If a device that counts never confirms my request, the control goes back to what the device last reported, and says that it failed. While any device is online, only the online ones count. Otherwise they all do.
 4. A device is only sent values that I chose, and never faster than it can take them.
 5. Echoes of my own commands, and the fades between them, don't move the control. Somebody else's change does. The exception is a request that somebody overtook after its confirmation: if its command lands later, the control follows the device back, fade and all.
-6. The control doesn't lie to me: once nothing is pending, it shows what the devices last reported, give or take their rounding.
-7. A device that has gone silent never confirms a request until I hear from it again.
+6. The control doesn't lie to me: once nothing is pending, it shows what the devices that count last reported, give or take their rounding.
+7. A device that has gone silent, as an offline one has, never confirms a request until I hear from it again.
 8. A device that rounds my value past an end of the range, within its tolerance, has obeyed me, and the control never draws a value outside its range.
+9. A device that comes back is only caught up to my newest value, at most once for each choice, and never if it's back too late.
+10. While a device is offline, the control never says `confirmed`. While another is online, the offline one never makes it fail, and has no share in its value once I let go.
+11. If I never say that a device is offline, none is left out or caught up, and the control never says `partial`.
 
 ## Other rules
 - A device goes silent at a command's deadline even if a newer value is waiting for its turn, though the control then stays `pending`. A command that's followed by another command before its deadline never fails, so it makes no device silent.
@@ -32,8 +35,13 @@ None.
 - A command stays recent while the device creeps on within its tolerance of it, but not while a reading only flickers there.
 - A confirmed control stays at the user's value, and doesn't snap to the device's rounding of it.
 - A drag to the value that's already held sends nothing. A release is sent even if a drag has just sent that value, and waits for the spacing like any command.
-- A command is never retried, and a failed one isn't undone.
-- A control has no value until a device reports or the user chooses one. A group's blend leaves out devices that have none.
-- A toggle goes to the low end from anywhere above it, and otherwise to the high end. It goes by what's drawn, failed devices included, since a lamp that only lost its "off" needs another.
+- Apart from a catch-up, a command is never retried. A failed one isn't undone.
+- A release is a new choice even if a drag has just chosen that value, so it starts the catch-up time again. `let_go`, and a drag to the value that's already held, don't.
+- A catch-up that's waiting for its spacing is sent unless a newer choice replaces it, even if the catch-up time runs out, the device reports the value or goes offline again, or I dismiss a failure.
+- A report that brings a device back while a value is waiting for it doesn't use up the catch-up for that choice.
+- `dismiss_failure` clears an offline device's failure too, and so calls off its catch-up, even if the control wasn't showing that failure.
+- A value that goes out in the call which says that its device is offline is pending, even if the device's last report agrees.
+- A control has no value until a device reports or the user chooses one. A group's blend leaves out devices that have none. So if no online device has a value, the control has none, whatever the offline ones reported.
+- A toggle goes to the low end from anywhere above it, and otherwise to the high end. It goes by what's drawn, failed devices that count included, since a lamp that only lost its "off" needs another.
 - A time that's earlier than the last call's counts as the last call's.
-- Controls know nothing of each other. If two share a device, both need its reports, each spaces out only its own commands, and each sees the other's as outside changes.
+- Controls know nothing of each other. If two share a device, both need its reports and to be told when it's offline, each spaces out only its own commands, and each sees the other's as outside changes. Each also catches it up to its own newest value, even if the other's is newer.
