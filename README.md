@@ -42,9 +42,10 @@ For JavaScript, build with `stet build steady.stet --lib js -o dist/js`. Names a
 | `toggle(now)` | They tap a switch. |
 | `let_go(now)` | The hold ends with no new value, as when the pointer is lost. A hold never ends by itself. |
 | `report(device, value, now)` | A device says what its value is. |
+| `mark_offline(device, now)` | The hub says that a device is gone. |
 | `tick(now)` | The timer fires. |
 | `dismiss_failure(now)` | The user has seen the failure. |
-| `members()` | Gives each device's last report and status, to say which one failed. |
+| `members()` | Gives each device's last report, its own status and `is_offline`, to say which one failed or is gone. |
 
 A value outside the range, or an unknown device, is refused and changes nothing. But a report that's past an end by no more than its device's tolerance counts as a report of that end, in `members` too. So a lamp that rounds 255 to 260 has obeyed.
 
@@ -64,11 +65,16 @@ A toggle goes by what's drawn, failed devices included. So a dead lamp that last
 | `failed` | Some device didn't reach the value in time, or stayed silent, so its last report is used. This lasts until a new request, a late confirmation or `dismiss_failure`. |
 | `pending` | None has failed, and some device has yet to answer. |
 | `confirmed` | Every device's last report agrees with the request, and none is silent. |
-| `idle` | There's no request to speak of, or somebody has changed a device since. |
+| `idle` | There's no request to speak of, or a device has been changed by somebody or gone offline since. |
 
-Many devices only report changes, so a request for the value that a device already has is sent, but needs no fresh report. The exception is a **silent** device: one that failed a request with no report since its command was sent. Until its next accepted report, each request to it is pending and then fails, even if its old report agrees. `dismiss_failure` clears the failure, but not the silence. That leaves two limits:
-- A dead device can confirm the value that it last reported, until a request to it has failed.
+Many devices only report changes, so a request for the value that a device already has is sent, but needs no fresh report. The exception is a **silent** device: one that went offline, or failed a request with no report since its command was sent. Until its next accepted report, each request to it is pending and then fails, even if its old report agrees. `dismiss_failure` clears the failure, but not the silence. That leaves two limits:
+- A dead device can confirm the value that it last reported, until a request to it has failed or you mark it offline.
 - A silent device that works, but has no change to report, fails.
+
+## Offline devices
+Devices start online. After `mark_offline`, one is offline and silent until its next accepted report, so **ask a device for its value when the hub says that it's back.** Each Update has an `offline_count`.
+
+Going offline makes a confirmed request `idle`, and leaves a pending or failed one as it is. Hubs can be wrong, so the device is still sent every request.
 
 ## What's proved
 These are proved of every call, in any state and for a group of any size. [rules.stet](rules.stet) has the exact terms.

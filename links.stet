@@ -4,7 +4,8 @@ import ./devices { Device, Value }
 import ./trails { Cause, Trail }
 
 // How the latest request is going. With `idle` there's none to speak of: nothing was asked yet, or
-// somebody else has changed the device since it was confirmed, or its failure was dismissed.
+// the device has been changed by somebody else or gone offline since it was confirmed, or its
+// failure was dismissed.
 pub type Status = idle | pending | confirmed | failed
 
 // A request is contested if somebody else moved the device while it waited. The control then
@@ -15,7 +16,7 @@ pub type Stage = waiting | contested | confirmed | failed | closed
 pub data Request { value: Value, stage: Stage, sent_at: Duration, deadline: Duration }
 
 // Whether a device has reported since its last command. It's silent from when a request fails with
-// no such report, until it next reports.
+// no such report, or it goes offline, until it next reports.
 pub type Contact = heard | unheard | silent
 
 pub type Link {
@@ -25,6 +26,7 @@ pub type Link {
   pub readonly queued: Value? = none,
   pub readonly sent: Request? = none,
   pub readonly contact: Contact = :unheard,
+  pub readonly is_offline: Bool = false,
   trail: Trail,
 }
   // A request is only confirmed for as long as the device's last report agrees with it, and
@@ -42,6 +44,8 @@ pub type Link {
 
   // A failure with no report since its command leaves the device silent.
   claim if @sent is some(request) and request.stage is :failed { @contact is not :unheard }
+
+  claim if @is_offline { @contact is :silent }
 
 pub fn Link.new(take device: Device) -> Link { Link { device, trail: Trail() } }
 
@@ -121,6 +125,14 @@ pub fn Link.report(edit self, value: Value, now: Duration) {
 
   @reported = value
   @contact = :heard
+  @is_offline = false
+}
+
+pub fn Link.mark_offline(edit self, now: Duration) {
+  @expire(now)
+  if edit @sent is some(request) and request.stage is :confirmed { request.stage = :closed }
+  @contact = :silent
+  @is_offline = true
 }
 
 // A report of the requested value confirms it, unless it echoes an earlier command with others

@@ -35,10 +35,12 @@ pub data Update {
   commands: List<Command>,
   // When to call `tick`, in place of any time given earlier. It's none if nothing is pending.
   wake_at: Duration?,
+  // How many of the devices are offline.
+  offline_count: Size,
 }
 
 // How one of a control's devices is doing.
-pub data Member { device: Text, reported: Value?, status: Status }
+pub data Member { device: Text, reported: Value?, status: Status, is_offline: Bool = false }
 
 pub type SetupError =
   | empty_range
@@ -220,6 +222,15 @@ export fn Control.report(edit self, device: Str, value: Int, now: Duration) -> U
   @tick(now)
 }
 
+// The hub says that a device is gone. It stays offline until its next report. Hubs can be wrong, so
+// it's still sent every request.
+export fn Control.mark_offline(edit self, device: Str, now: Duration) -> Update fails InputError {
+  index = @links.find_where(link => link.device.id == device) else fail :unknown_device(device)
+  time = @time_at(now)
+  @links[index].mark_offline(time)
+  @tick(now)
+}
+
 // Clears a failure that the user has seen. A new request or a late confirmation clears it too.
 export fn Control.dismiss_failure(edit self, now: Duration) -> Update {
   claim keeps_the_rules(old self, self, :dismissal, now, result)
@@ -264,6 +275,7 @@ export fn Control.tick(edit self, now: Duration) -> Update {
     is_mixed: groups.is_mixed(@links),
     commands,
     wake_at: groups.first_wake(@links),
+    offline_count: @links.count(link => link.is_offline),
   }
 }
 
@@ -278,17 +290,24 @@ export fn Control.value(self) -> Value? {
 // The status of the last Update.
 export fn Control.status(self) -> Status { groups.overall_status(@links) }
 
-// Lists the devices in the order that they were given, so that you can say which of them failed.
+// Lists the devices in the order that they were given, so that you can say which of them failed or
+// are offline.
 export fn Control.members(self) -> List<Member> {
   claim result.size == @links.size
   claim every i, link in @links {
-    result[i] == Member { device: link.device.id, reported: link.reported, status: link.status() }
+    result[i] == Member {
+      device: link.device.id,
+      reported: link.reported,
+      status: link.status(),
+      is_offline: link.is_offline,
+    }
   }
 
   @links.map(link => Member {
     device: link.device.id,
     reported: link.reported,
     status: link.status(),
+    is_offline: link.is_offline,
   })
 }
 

@@ -380,3 +380,85 @@ test "a dead lamp keeps its group's switch on, but a release still sends either 
   end: Value = each(0, 1)
   expect group.release(end, 30s).sends([end, end])
 }
+
+test "a lamp that obeyed, lost power and came back at full is left there" {
+  var dimmer = dimmer_at(50)
+  _ = dimmer.release(20, 1s)
+  expect dimmer.report("lamp", 20, 1300ms).shows(20, :confirmed)
+  gone = dimmer.mark_offline("lamp", 5s)
+  expect gone.shows(20, :idle) and gone.offline_count == 1
+  expect dimmer.members()
+    == [Member { device: "lamp", reported: 20, status: :idle, is_offline: true }]
+
+  back = dimmer.report("lamp", 100, 8s)
+  expect back.sends([]) and back.shows(100, :idle) and back.offline_count == 0
+}
+
+test "an offline lamp is still sent a request, which fails even if its old report agrees" {
+  var dimmer = dimmer_at(50)
+  _ = dimmer.mark_offline("lamp", 500ms)
+  update = dimmer.release(50, 1s)
+  expect update.sends([50]) and update.shows(50, :pending) and update.wake_at == 4s
+  expect dimmer.tick(4s).shows(50, :failed)
+  expect dimmer.report("lamp", 50, 5s).shows(50, :confirmed)
+}
+
+test "going offline leaves a pending or failed request as it is" {
+  var dimmer = dimmer_at(20)
+  _ = dimmer.release(80, 1s)
+  pending = dimmer.mark_offline("lamp", 2s)
+  expect pending.shows(80, :pending) and pending.wake_at == 4s
+  expect dimmer.tick(4s).shows(20, :failed)
+
+  var plug = dead_plug()
+  expect plug.mark_offline("plug", 5s).shows(0, :failed)
+}
+
+test "time passes before a device goes offline" {
+  var dimmer = dimmer_at(20)
+  _ = dimmer.release(80, 1s)
+
+  // With no report of the 80, this is confirmed at its deadline, unless the lamp is gone by then.
+  expect dimmer.release(20, 2s).wake_at == 5s
+  var earlier = copy dimmer
+  expect dimmer.mark_offline("lamp", 5s).shows(20, :idle)
+  expect earlier.mark_offline("lamp", 4999ms).shows(20, :pending)
+  expect earlier.tick(5s).shows(20, :failed)
+}
+
+test "a value that goes out just as its device goes offline is pending" {
+  var dimmer = dimmer_at(20)
+  _ = dimmer.release(20, 1s)
+  _ = dimmer.release(20, 1100ms)
+  update = dimmer.mark_offline("lamp", 1200ms)
+  expect update.sends([20]) and update.shows(20, :pending)
+}
+
+test "saying twice that a device is offline makes no difference" {
+  var once = dimmer_at(20)
+  _ = once.release(each(20, 80), 1s)
+  _ = once.mark_offline("lamp", 2s)
+  var twice = copy once
+  now = each(2s, 3s, 9s)
+  expect twice.mark_offline("lamp", now) == once.tick(now)
+  expect twice == once
+}
+
+test "an unknown device can't go offline, and a refused report brings no device back" {
+  var dimmer = dimmer_at(20)
+  _ = dimmer.mark_offline("lamp", 1s)
+  before = dimmer
+  expect dimmer.mark_offline("fan", 2s) fails :unknown_device("fan")
+  expect dimmer.report("lamp", 101, 2s) fails :out_of_range(101)
+  expect dimmer == before
+}
+
+test "once a confirmed lamp has been offline, the control follows even a late echo" {
+  var dimmer = dimmer_at(20)
+  _ = dimmer.release(60, 1s)
+  _ = dimmer.release(90, 1200ms)
+  expect dimmer.report("lamp", 90, 1500ms).shows(90, :confirmed)
+  _ = dimmer.mark_offline("lamp", 1600ms)
+  update = dimmer.report("lamp", 60, 1700ms)
+  expect update.sends([]) and update.shows(60, :idle)
+}

@@ -13,6 +13,7 @@ assert.deepEqual(dimmer.report("lamp", 79, 1700), {
   isMixed: false,
   commands: [],
   wakeAt: null,
+  offlineCount: 0,
 });
 assert.throws(() => dimmer.report("lamp", 255, 1800), InputError);
 assert.equal(dimmer.report("lamp", 101, 1900).value, 100);
