@@ -58,13 +58,14 @@ A value outside the range, or an unknown device, is refused and changes nothing.
 
 With several devices, each request goes to all of them, each at its own pace. When they differ, `is_mixed` is true and the value is their `:average` (a slider's default), `:highest` (a switch's) or `:lowest`.
 
-A toggle goes by what's drawn, failed devices included. So a dead lamp that last said "on" can keep its group's switch on, and each tap then sends "off". `release` still sends either end.
+A toggle goes by what's drawn, failed devices included. So until you mark it offline, a dead lamp that last said "on" can keep its group's switch on, and each tap then sends "off". `release` still sends either end.
 
-| Status | Meaning |
+| Status | Meaning, among the devices that [count](#offline-devices) |
 |-|-|
 | `failed` | Some device didn't reach the value in time, or stayed silent, so its last report is used. This lasts until a new request, a late confirmation or `dismiss_failure`. |
 | `pending` | None has failed, and some device has yet to answer. |
-| `confirmed` | Every device's last report agrees with the request, and none is silent. |
+| `confirmed` | Every device's last report agrees with the request, none is silent, and none is offline. |
+| `partial` | It would be `confirmed`, but some device is offline. One member's own status is never this. |
 | `idle` | There's no request to speak of, or a device has been changed by somebody or gone offline since. |
 
 Many devices only report changes, so a request for the value that a device already has is sent, but needs no fresh report. The exception is a **silent** device: one that went offline, or failed a request with no report since its command was sent. Until its next accepted report, each request to it is pending and then fails, even if its old report agrees. `dismiss_failure` clears the failure, but not the silence. That leaves two limits:
@@ -75,6 +76,8 @@ Many devices only report changes, so a request for the value that a device alrea
 Devices start online. After `mark_offline`, one is offline and silent until its next accepted report, so **ask a device for its value when the hub says that it's back.** Each Update has an `offline_count`.
 
 Going offline makes a confirmed request `idle`, and leaves a pending or failed one as it is. Hubs can be wrong, so the device is still sent every request.
+
+While any device is online, only the online ones **count** for the value, `is_mixed`, a toggle and the status. If every device is offline, they all count. `wake_at` always covers every device, so a control that isn't `pending` may still need its timer.
 
 ## What's proved
 These are proved of every call, in any state and for a group of any size. [rules.stet](rules.stet) has the exact terms.

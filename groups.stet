@@ -7,11 +7,12 @@ import ./links { Link, Status }
 // `lowest` is "on if all are". An average is rounded to the nearest value, and up from a half.
 pub type Blend = average | highest | lowest
 
-// Devices that have no value are left out.
+// Devices that don't count, or have no value, are left out.
 pub fn blended_value(links: [Link], blend: Blend) -> Value? {
   claim is_blend(result, links, blend)
 
-  values = links.filter_map(link => link.shown())
+  all_offline = are_all_offline(links)
+  values = links.filter_map(link => if counts(link, all_offline) { link.shown() } else { none })
   match blend {
     :average => average(values)
     :highest => values.max()
@@ -23,9 +24,11 @@ pub fn blended_value(links: [Link], blend: Blend) -> Value? {
 pub fn overall_status(links: [Link]) -> Status {
   claim sums_up(result, links)
 
-  if links.any(link => link.status() is :failed) { return :failed }
-  if links.any(link => link.status() is :pending) { return :pending }
-  if links.all(link => link.status() is :confirmed) { :confirmed } else { :idle }
+  all_offline = are_all_offline(links)
+  if links.any(link => counts(link, all_offline) and link.status() is :failed) { return :failed }
+  if links.any(link => counts(link, all_offline) and link.status() is :pending) { return :pending }
+  if links.any(link => counts(link, all_offline) and link.status() is :idle) { return :idle }
+  if links.any(link => link.is_offline) { :partial } else { :confirmed }
 }
 
 pub fn is_mixed(links: [Link]) -> Bool {
@@ -34,6 +37,7 @@ pub fn is_mixed(links: [Link]) -> Bool {
   blended_value(links, :lowest) != blended_value(links, :highest)
 }
 
+// This covers offline devices too, since they're still sent their commands.
 pub fn first_wake(links: [Link]) -> Duration? {
   claim if result is some(first) {
     (any link in links { link.wake_at() == first })
@@ -44,6 +48,11 @@ pub fn first_wake(links: [Link]) -> Duration? {
 
   links.filter_map(link => link.wake_at()).min()
 }
+
+// While any device is online, only the online ones count toward what the control shows.
+fn counts(link: Link, all_offline: Bool) -> Bool { all_offline or not link.is_offline }
+
+fn are_all_offline(links: [Link]) -> Bool { links.all(link => link.is_offline) }
 
 fn average(values: [Value]) -> Value? {
   claim (result is none) == values.is_empty()
@@ -96,6 +105,7 @@ pub spec fn sums_up(status: Status, links: [Link]) -> Bool {
     :idle => (any link in links { link.status() is :idle })
       and every link in links { link.status() is :idle | :confirmed }
     :confirmed => every link in links { link.status() is :confirmed }
+    :partial => any link in links { link.is_offline }
   }
 }
 

@@ -6,7 +6,9 @@ import ./trails { Cause, Trail }
 // How the latest request is going. With `idle` there's none to speak of: nothing was asked yet, or
 // the device has been changed by somebody else or gone offline since it was confirmed, or its
 // failure was dismissed.
-pub type Status = idle | pending | confirmed | failed
+//
+// Only a control can be `partial`: its online devices have confirmed, and some other is offline.
+pub type Status = idle | pending | confirmed | failed | partial
 
 // A request is contested if somebody else moved the device while it waited. The control then
 // follows the device, but the command may be on its way still, so it hasn't failed yet.

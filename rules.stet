@@ -225,6 +225,8 @@ spec fn has_the_right_status(
       // If the device was there in time, then the request was confirmed before this report.
       status is :failed or before.is_at(request.value)
     }
+    // That's only ever a control's status.
+    :partial => false
   }
 }
 

@@ -26,14 +26,15 @@ pub type Blend = groups.Blend
 pub data Command { device: Text, value: Value }
 
 pub data Update {
-  // What to draw. It's none if no device has reported, and there's no request to show instead.
+  // What to draw. It's none if no device that counts has reported, and there's no request to show
+  // instead. While any device is online, only the online ones count.
   value: Value?,
   status: Status,
-  // Whether the devices differ, so that the value is a blend.
+  // Whether the devices that count differ, so that the value is a blend.
   is_mixed: Bool,
   // Send these now. Each is returned just once.
   commands: List<Command>,
-  // When to call `tick`, in place of any time given earlier. It's none if nothing is pending.
+  // When to call `tick`, in place of any time given earlier. It's none if no device is pending.
   wake_at: Duration?,
   // How many of the devices are offline.
   offline_count: Size,

@@ -462,3 +462,81 @@ test "once a confirmed lamp has been offline, the control follows even a late ec
   update = dimmer.report("lamp", 60, 1700ms)
   expect update.sends([]) and update.shows(60, :idle)
 }
+
+fn two_lamps(a: Int, b: Int, blend: Blend = :average) -> Control {
+  var group = slider(0, 100, [Device { id: "a" }, Device { id: "b" }], blend)
+  _ = group.report("a", a, 0s)
+  _ = group.report("b", b, 0s)
+  group
+}
+
+test "a group carries on without a lamp that's offline" {
+  var group = two_lamps(100, 100, each(Blend.all))
+  gone = group.mark_offline("b", 500ms)
+  expect gone.shows(100, :idle) and gone.offline_count == 1
+  expect group.release(20, 1s).sends([20, 20])
+  answered = group.report("a", 20, 1300ms)
+  expect answered.shows(20, :partial) and not answered.is_mixed and answered.wake_at == 4s
+  later = group.tick(4s)
+  expect later.shows(20, :partial) and not later.is_mixed and later.wake_at is none
+  expect group.members() == [
+    Member { device: "a", reported: 20, status: :confirmed, is_offline: false },
+    Member { device: "b", reported: 100, status: :failed, is_offline: true },
+  ]
+}
+
+test "an offline lamp doesn't keep its group's switch on" {
+  var group = on_off([Device { id: "a" }, Device { id: "b" }])
+  _ = group.report("a", 1, 0s)
+  _ = group.report("b", 1, 0s)
+  expect group.toggle(1s).sends([0, 0])
+  _ = group.report("a", 0, 1300ms)
+  stuck = group.tick(4s)
+  expect stuck.shows(1, :failed) and stuck.is_mixed
+  gone = group.mark_offline("b", 4500ms)
+  expect gone.shows(0, :partial) and not gone.is_mixed
+
+  expect group.toggle(5s).sends([1, 1])
+  expect group.report("a", 1, 5300ms).shows(1, :partial)
+  back = group.report("b", 1, 6s)
+  expect back.sends([]) and back.shows(1, :confirmed)
+}
+
+test "a held group stays still as its lamps go offline, and they all count once none is online" {
+  var group = two_lamps(20, 80)
+  pressed = group.press(1s)
+  expect pressed.value == 50 and pressed.is_mixed
+  one_gone = group.mark_offline("b", 1100ms)
+  expect one_gone.value == 50 and not one_gone.is_mixed
+  expect group.let_go(1200ms).shows(20, :idle)
+  both_gone = group.mark_offline("a", 1300ms)
+  expect both_gone.shows(50, :idle) and both_gone.is_mixed and both_gone.offline_count == 2
+
+  expect group.mark_offline("c", 1400ms) fails :unknown_device("c")
+  expect group.report("b", 101, 1400ms) fails :out_of_range(101)
+  expect group.members()[1].is_offline
+  back = group.report("b", 70, 1500ms)
+  expect back.shows(70, :idle) and back.offline_count == 1
+}
+
+test "a confirmed group is partial while a lamp is offline, and idle once that's back" {
+  var group = two_lamps(20, 20)
+  expect group.release(20, 1s).shows(20, :confirmed)
+  expect group.mark_offline("b", 2s).shows(20, :partial)
+  expect group.report("b", 20, 3s).shows(20, :idle)
+}
+
+test "an online lamp still fails its group, without the offline one's share" {
+  var group = two_lamps(40, 100)
+  _ = group.mark_offline("b", 500ms)
+  expect group.release(20, 1s).shows(20, :pending)
+  expect group.tick(4s).shows(40, :failed)
+  expect group.mark_offline("a", 5s).shows(70, :failed)
+}
+
+test "a group has no value if only its offline lamps have reported" {
+  var group = slider(0, 100, [Device { id: "a" }, Device { id: "b" }])
+  _ = group.report("b", 70, 0s)
+  expect group.mark_offline("b", 1s).value is none
+  expect group.toggle(2s).sends([100, 100])
+}
