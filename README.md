@@ -55,6 +55,7 @@ A value outside the range, or an unknown device, is refused and changes nothing.
 | `timeout` | 3 s | How long an answer, or the next step of a fade, may take. Make it longer than the round trip plus the gap between two steps, or plus two gaps if you poll a device that's moving. If it can round past the range, add the time that it takes to fade back in. |
 | `tolerance` | 0 | How far it may round. For steps of 10, that's 5 if it takes the nearest, and 9 if it rounds up or down. |
 | `reports_out_of_order` | false | Whether a fade's steps can follow the report of its end, as when a lamp announces its target first. |
+| `catch_up` | 30 s | How soon after a choice it has to come back online, to be sent that value again. **Use 0, which means never, where a late command is unsafe,** as for a door or a heater. |
 
 With several devices, each request goes to all of them, each at its own pace. When they differ, `is_mixed` is true and the value is their `:average` (a slider's default), `:highest` (a switch's) or `:lowest`.
 
@@ -78,6 +79,14 @@ Devices start online. After `mark_offline`, one is offline and silent until its 
 Going offline makes a confirmed request `idle`, and leaves a pending or failed one as it is. Hubs can be wrong, so the device is still sent every request.
 
 While any device is online, only the online ones **count** for the value, `is_mixed`, a toggle and the status. If every device is offline, they all count. `wake_at` always covers every device, so a control that isn't `pending` may still need its timer.
+
+When a report brings a device back, it's **caught up** if all of these are so:
+- Its request is pending or failed, and no value is waiting to be sent to it.
+- The report doesn't agree with that request, within its tolerance.
+- Less than its `catch_up` time has passed since the user chose the value.
+- It hasn't been caught up for this choice already.
+
+The newest value then goes to that device alone, once its spacing allows, unless a newer choice replaces it. The device is pending from that report on, and the command gets a full timeout. Otherwise the report is judged like any other, and the device counts again, failure and all. So `dismiss_failure` calls off a failed device's catch-up, and a lamp that obeyed, lost power and came back at full is left there. Nothing else is ever retried.
 
 ## What's proved
 These are proved of every call, in any state and for a group of any size. [rules.stet](rules.stet) has the exact terms.

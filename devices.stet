@@ -20,6 +20,9 @@ pub data Device {
   // Set this if steps of a fade can follow the report of its end, as with lamps that announce their
   // target first. An outside change to such a value is then only shown after the timeout.
   reports_out_of_order: Bool = false,
+  // If it comes back online sooner than this after the user's choice, and has missed that value,
+  // it's sent it once more. Use 0 where a late command is unsafe, as for a door or a heater.
+  catch_up: Duration = 30s,
 }
 
 // Whether the device could report this value after obeying that request.

@@ -29,6 +29,10 @@ pub type Link {
   pub readonly sent: Request? = none,
   pub readonly contact: Contact = :unheard,
   pub readonly is_offline: Bool = false,
+  // When the user chose the newest value, and whether the device has been caught up for that
+  // choice.
+  pub readonly chosen_at: Duration = 0s,
+  pub readonly was_caught_up: Bool = false,
   trail: Trail,
 }
   // A request is only confirmed for as long as the device's last report agrees with it, and
@@ -83,7 +87,11 @@ pub fn Link.wake_at(self) -> Duration? {
   if request.is_open() { request.deadline } else { none }
 }
 
-pub fn Link.request(edit self, value: Value) { @queued = value }
+pub fn Link.request(edit self, value: Value, now: Duration) {
+  @queued = value
+  @chosen_at = now
+  @was_caught_up = false
+}
 
 // Returns the queued value if its turn has come. The caller has to send it.
 pub fn Link.send_due(edit self, now: Duration) -> Value? {
@@ -113,6 +121,11 @@ pub fn Link.expire(edit self, now: Duration) {
 
 pub fn Link.report(edit self, value: Value, now: Duration) {
   @expire(now)
+  if @is_offline and @missed_value(value, now) is some(missed) {
+    @queued = missed
+    @was_caught_up = true
+  }
+
   cause = @trail.explain(@device, value, @reported, now)
   is_progress = @trail.follow(@device, value, cause, now)
   if edit @sent is some(request) {
@@ -135,6 +148,21 @@ pub fn Link.mark_offline(edit self, now: Duration) {
   if edit @sent is some(request) and request.stage is :confirmed { request.stage = :closed }
   @contact = :silent
   @is_offline = true
+}
+
+// The value to send once more to a device that comes back with this report, if there is one.
+fn Link.missed_value(self, reported: Value, now: Duration) -> Value? {
+  request = try @sent
+  is_unmet = @queued is none and @status() is :pending | :failed
+  is_in_time = now - @chosen_at < @device.catch_up
+  if is_unmet
+      and not @device.agrees(reported, request.value)
+      and is_in_time
+      and not @was_caught_up {
+    request.value
+  } else {
+    none
+  }
 }
 
 // A report of the requested value confirms it, unless it echoes an earlier command with others

@@ -9,7 +9,7 @@ fn Link.send(edit self, values: [Value], from: Duration = 0s) {
   for turn, value in values {
     now = from + 200ms * turn
     @expire(now)
-    @request(value)
+    @request(value, now)
     expect @send_due(now) == value
   }
 }
@@ -30,8 +30,8 @@ test "a request is drawn at once, and confirmed by its report" {
 test "commands are spaced out, and only the newest value waits" {
   var lamp = lamp_at(20)
   lamp.send([30])
-  lamp.request(40)
-  lamp.request(50)
+  lamp.request(40, 0s)
+  lamp.request(50, 0s)
   expect lamp.wake_at() == 200ms
   expect lamp.send_due(199ms) is none
   expect lamp.send_due(200ms) == 50

@@ -50,6 +50,7 @@ pub type SetupError =
   | negative_spacing(Text)
   | timeout_not_positive(Text)
   | tolerance_too_wide(Text)
+  | negative_catch_up(Text)
 
 // A call that fails with one of these changes nothing.
 pub type InputError = out_of_range(Int) | unknown_device(Text)
@@ -63,6 +64,7 @@ SetupError is Shown {
       :negative_spacing(id) => "the spacing of {id} is negative"
       :timeout_not_positive(id) => "the timeout of {id} has to be more than 0"
       :tolerance_too_wide(id) => "the tolerance of {id} would let any report confirm any request"
+      :negative_catch_up(id) => "the catch-up time of {id} is negative"
     }
   }
 }
@@ -118,6 +120,7 @@ export fn slider(low: Value, high: Value, members: [Device], blend: Blend = :ave
     if member.spacing < 0s { fail :negative_spacing(member.id) }
     if member.timeout <= 0s { fail :timeout_not_positive(member.id) }
     if member.tolerance >= high - low { fail :tolerance_too_wide(member.id) }
+    if member.catch_up < 0s { fail :negative_catch_up(member.id) }
     ids.add(member.id)
   }
 
@@ -150,7 +153,7 @@ export fn Control.drag(edit self, value: Int, now: Duration) -> Update fails Inp
   chosen = @checked(value)
 
   // A resting finger gives a stream of events, which shouldn't each become a command.
-  if @grip != :held(chosen) { @request(chosen) }
+  if @grip != :held(chosen) { @request(chosen, now) }
   @grip = :held(chosen)
   @tick(now)
 }
@@ -192,7 +195,7 @@ export fn Control.let_go(edit self, now: Duration) -> Update {
 }
 
 // A device has said what its value is. One that's past an end of the range, by no more than the
-// device's tolerance, counts as that end.
+// device's tolerance, counts as that end. An offline device is then back, and may be caught up.
 export fn Control.report(edit self, device: Str, value: Int, now: Duration) -> Update
     fails InputError {
   claim succeeds == any link in old @links {
@@ -321,17 +324,18 @@ fn Control.release_at(edit self, value: Value, now: Duration) -> Update {
   claim every link in @links { is_sent_or_queued(value, link, result.commands) }
 
   // This is sent even if a drag has just sent the same value, since that may have been lost.
-  @request(value)
+  @request(value, now)
   @let_go(now)
 }
 
-fn Control.request(edit self, value: Value) {
+fn Control.request(edit self, value: Value, now: Duration) {
   proved require @low <= value <= @high
 
   claim identical(self, Control { ..old self, links: @links }) and @links.size == (old @links).size
   claim every i, before in old @links { is_requested(before, @links[i], value) }
 
-  for edit link in @links { link.request(value) }
+  time = @time_at(now)
+  for edit link in @links { link.request(value, time) }
 }
 
 fn Control.checked(self, value: Int) -> Value fails InputError {

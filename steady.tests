@@ -124,6 +124,7 @@ expect slider(5, 5, [Device { id: "a" }]) fails :empty_range
 expect on_off([Device { id: "a", spacing: -1ms }]) fails :negative_spacing("a")
 expect on_off([Device { id: "a", timeout: 0s }]) fails :timeout_not_positive("a")
 expect on_off([Device { id: "a", tolerance: 1 }]) fails :tolerance_too_wide("a")
+expect slider(0, 100, [Device { id: "a", catch_up: -1ms }]) fails :negative_catch_up("a")
 expect on_off([]) fails :no_devices
 expect on_off([Device { id: "a" }, Device { id: "a" }]) fails :duplicate_device("a")
 
@@ -539,4 +540,166 @@ test "a group has no value if only its offline lamps have reported" {
   _ = group.report("b", 70, 0s)
   expect group.mark_offline("b", 1s).value is none
   expect group.toggle(2s).sends([100, 100])
+}
+
+// Lamp b went offline, and has missed a release of 20 at 1 s.
+fn group_without_b() -> Control {
+  var group = two_lamps(100, 100)
+  _ = group.mark_offline("b", 500ms)
+  _ = group.release(20, 1s)
+  _ = group.report("a", 20, 1300ms)
+  _ = group.tick(4s)
+  group
+}
+
+test "a lamp that's back in time is caught up, by a command to it alone" {
+  var group = group_without_b()
+  back = group.report("b", 100, 30_999ms)
+  expect back.commands == [Command { device: "b", value: 20 }]
+  expect back.shows(20, :pending) and back.offline_count == 0 and back.wake_at == 33_999ms
+  expect group.report("b", 20, 31_300ms).shows(20, :confirmed)
+}
+
+test "a lamp that's back too late counts again, failure and all" {
+  var group = group_without_b()
+  back = group.report("b", 100, 31s)
+  expect back.sends([]) and back.shows(60, :failed) and back.is_mixed
+}
+
+test "the fade of a catch-up doesn't move the control" {
+  var group = group_without_b()
+  _ = group.report("b", 100, 10s)
+  expect group.report("b", 70, 12s).shows(20, :pending)
+  expect group.report("b", 40, 14s).shows(20, :pending)
+  expect group.report("b", 20, 16s).shows(20, :confirmed)
+}
+
+// A lamp at 50 that went offline, and has failed a release of 80 at 1 s.
+fn dimmer_that_missed_80() -> Control {
+  var dimmer = dimmer_at(50)
+  expect dimmer.mark_offline("lamp", 500ms).shows(50, :idle)
+  released = dimmer.release(80, 1s)
+  expect released.sends([80]) and released.shows(80, :pending)
+  expect dimmer.tick(4s).shows(50, :failed)
+  dimmer
+}
+
+test "a lamp is caught up once for each choice" {
+  var dimmer = dimmer_that_missed_80()
+  back = dimmer.report("lamp", 50, 6s)
+  expect back.sends([80]) and back.shows(80, :pending) and back.wake_at == 9s
+  _ = dimmer.mark_offline("lamp", 6500ms)
+  expect dimmer.tick(9s).shows(50, :failed)
+  again = dimmer.report("lamp", 50, 10s)
+  expect again.sends([]) and again.shows(50, :failed)
+
+  _ = dimmer.release(80, 11s)
+  _ = dimmer.mark_offline("lamp", 12s)
+  expect dimmer.report("lamp", 50, 13s).sends([80])
+}
+
+test "dismissing a failure calls off its catch-up, even if the control wasn't showing it" {
+  var dimmer = dimmer_that_missed_80()
+  _ = dimmer.dismiss_failure(5s)
+  back = dimmer.report("lamp", 50, 6s)
+  expect back.sends([]) and back.shows(50, :idle)
+
+  var group = group_without_b()
+  expect group.dismiss_failure(5s).shows(20, :partial)
+  expect group.report("b", 100, 6s).sends([])
+}
+
+// A lamp with a spacing of 1 s, whose catch-up to 80 is waiting until 2 s.
+fn dimmer_with_a_catch_up_waiting(catch_up: Duration = 30s) -> Control {
+  var dimmer = slider(0, 100, [Device { id: "lamp", spacing: 1s, catch_up }])
+  _ = dimmer.report("lamp", 50, 0s)
+  expect dimmer.release(80, 1s).sends([80])
+  _ = dimmer.mark_offline("lamp", 1100ms)
+  back = dimmer.report("lamp", 0, 1500ms)
+  expect back.sends([]) and back.shows(80, :pending) and back.wake_at == 2s
+  dimmer
+}
+
+test "a catch-up waits for its spacing, and then gets a full timeout" {
+  var dimmer = dimmer_with_a_catch_up_waiting()
+  update = dimmer.tick(2s)
+  expect update.sends([80]) and update.wake_at == 5s
+}
+
+test "a newer choice replaces a catch-up that's waiting" {
+  var dimmer = dimmer_with_a_catch_up_waiting()
+  expect dimmer.release(30, 1800ms).sends([])
+  expect dimmer.tick(2s).sends([30])
+  expect dimmer.tick(1m).sends([])
+}
+
+test "nothing else calls off a catch-up that's waiting" {
+  var dimmer = dimmer_with_a_catch_up_waiting(catch_up: 501ms)
+  _ = dimmer.dismiss_failure(1600ms)
+  _ = dimmer.report("lamp", 80, 1700ms)
+  _ = dimmer.mark_offline("lamp", 1800ms)
+  expect dimmer.tick(2s).sends([80])
+}
+
+test "the catch-up time counts from the choice, and not from its command" {
+  var dimmer = slider(0, 100, [Device { id: "lamp", spacing: 5s, catch_up: 10s }])
+  _ = dimmer.report("lamp", 0, 0s)
+  _ = dimmer.mark_offline("lamp", 500ms)
+  expect dimmer.release(40, 1s).sends([40])
+  expect dimmer.release(60, 2s).sends([])
+  expect dimmer.tick(6s).sends([60])
+  expect dimmer.tick(9s).shows(0, :failed)
+
+  var sooner = copy dimmer
+  too_late = dimmer.report("lamp", 0, 12s)
+  expect too_late.sends([]) and too_late.shows(0, :failed)
+  in_time = sooner.report("lamp", 0, 11_999ms)
+  expect in_time.sends([60]) and in_time.shows(60, :pending)
+}
+
+test "a release starts the catch-up time again, but a resting finger or letting go doesn't" {
+  var dimmer = dimmer_at(50)
+  _ = dimmer.mark_offline("lamp", 500ms)
+  _ = dimmer.drag(80, 1s)
+  _ = dimmer.drag(80, 20s)
+  var released = copy dimmer
+  _ = dimmer.let_go(21s)
+  expect dimmer.report("lamp", 50, 31s).sends([])
+  _ = released.release(80, 21s)
+  expect released.report("lamp", 50, 31s).sends([80])
+}
+
+test "a catch-up time of 0 means never, even for a report whose time is before the choice" {
+  var door = on_off([Device { id: "door", spacing: 0s, catch_up: 0s }])
+  _ = door.mark_offline("door", 0s)
+  _ = door.release(1, 1s)
+  expect door.report("door", 0, each(500ms, 1s, 2s)).sends([])
+  expect door.tick(1m).sends([])
+}
+
+test "a lamp that comes back within its tolerance of the request isn't caught up" {
+  var dimmer = slider(0, 100, [Device { id: "lamp", tolerance: 5 }])
+  _ = dimmer.mark_offline("lamp", 0s)
+  _ = dimmer.release(95, 1s)
+  now = each(2s, 9s)
+  var further = copy dimmer
+  back = dimmer.report("lamp", each(90, 105), now)
+  expect back.sends([]) and back.shows(95, :confirmed)
+  expect further.report("lamp", 89, now).sends([95])
+}
+
+test "coming back while a value is waiting doesn't use up its catch-up" {
+  var dimmer = dimmer_at(50)
+  _ = dimmer.mark_offline("lamp", 500ms)
+  _ = dimmer.release(80, 1s)
+  _ = dimmer.release(30, 1100ms)
+  expect dimmer.report("lamp", 50, 1200ms).sends([30])
+  _ = dimmer.mark_offline("lamp", 2s)
+  expect dimmer.report("lamp", 50, 3s).sends([30])
+}
+
+test "a device that was only silent isn't caught up" {
+  var plug = dead_plug()
+  update = plug.report("plug", 0, 5s)
+  expect update.sends([]) and update.shows(0, :failed)
 }

@@ -18,6 +18,16 @@ assert.deepEqual(dimmer.report("lamp", 79, 1700), {
 assert.throws(() => dimmer.report("lamp", 255, 1800), InputError);
 assert.equal(dimmer.report("lamp", 101, 1900).value, 100);
 
+// A lamp drops out, and is caught up. A heater never is.
+const room = slider(0, 100, [{ id: "lamp" }, { id: "heater", catchUp: 0 }, { id: "fan" }]);
+room.markOffline("lamp", 0);
+assert.equal(room.markOffline("heater", 0).offlineCount, 2);
+room.release(20, 1000);
+assert.equal(room.report("fan", 20, 1300).status, "partial");
+assert.deepEqual(room.members().map((member) => member.isOffline), [true, true, false]);
+assert.deepEqual(room.report("lamp", 100, 9000).commands, [{ device: "lamp", value: 20 }]);
+assert.deepEqual(room.report("heater", 100, 9000).commands, []);
+
 // A browser's clock has fractions of a millisecond.
 assert.equal(onOff([{ id: "plug" }]).toggle(12.3456789).value, 1);
 
