@@ -38,6 +38,7 @@ type Lamp {
   has_answered: Bool = false,
   // Whether it has failed with no answer, and no report has arrived since.
   is_silent: Bool = false,
+  has_power: Bool = true,
 }
 
 fn random_lamp(id: Str, loss_percent: Int, edit rng: Rng) -> Lamp {
@@ -77,6 +78,7 @@ fn Lamp.override(edit self, value: Int, fades: Bool, now: Duration, edit rng: Rn
 }
 
 fn Lamp.run(edit self, now: Duration, edit rng: Rng) {
+  if not @has_power { return @commands.messages.clear() }
   while @commands.receive(now) is some(value) { @aim(value, now, edit rng) }
 
   if now % @period != 0s { return }
@@ -331,5 +333,29 @@ test "a click in the middle of somebody else's fade takes, and doesn't fail" {
     and room.chosen <= max(start, lamp.target) + lamp.step / 2
   if is_plain_which_way and not passes_through {
     expect not room.was_disturbed and room.control.status() == :confirmed
+  }
+}
+
+test "a lamp without power doesn't spoil its group, and is caught up just if it's back in time" {
+  set_time_limit(120s)
+  var room = Room(each(0..1000), loss_percent: 0)
+  gone = room.lamps[0].id
+  room.lamps[0].has_power = false
+  _ = room.control.mark_offline(gone, room.now)
+  room.click(room.rng.below(101))
+  outage = 1s * (1 + room.rng.below(40))
+  room.wait(outage)
+  if room.lamps.size > 1 { expect not room.was_disturbed and not room.was_confirmed }
+
+  // It comes back at full, and answers when it's asked for its value.
+  room.was_disturbed = false
+  room.lamps[0] = Lamp { ..room.lamps[0], has_power: true, level: 100, target: 100 }
+  room.apply(room.control.report(gone, 100, room.now))
+  room.wait(50s)
+  if outage < 30s or room.lamps[0].is_near(100, room.chosen) {
+    expect not room.was_disturbed and room.control.status() == :confirmed
+    expect room.lamps.all(lamp => lamp.is_at(room.chosen))
+  } else {
+    expect room.lamps[0].level == 100 and room.control.status() == :failed
   }
 }

@@ -1,6 +1,6 @@
 // Checks the rules in NOTES.md from outside, under any gestures and reports, however senseless.
 
-import steady { Blend, Control, Device, Update, Value }
+import steady { Blend, Control, Device, Status, Update, Value }
 
 // With few values, reports often match commands.
 type Level = Int where 0 <= it <= 6
@@ -15,6 +15,7 @@ type Step =
   | let_go
   | dismiss
   | report(Which, Level)
+  | offline(Which)
   | wait(Tenths)
 
 // What an onlooker knows about one device.
@@ -22,12 +23,16 @@ type Record {
   device: Device,
   reported: Int? = none,
   sent_at: Duration? = none,
-  is_owed_release: Bool = false,
+  // Whether a choice or a catch-up has yet to be sent to it.
+  is_owed: Bool = false,
   // Whether its last word has agreed with the latest command at any time since that was sent.
   has_agreed: Bool = false,
   // The latest command, until the device reports or its time is up.
   unanswered: Int? = none,
   is_silent: Bool = false,
+  is_offline: Bool = false,
+  was_caught_up: Bool = false,
+  was_dismissed: Bool = false,
 }
 
 fn Record.is_near(self, value: Int) -> Bool {
@@ -42,46 +47,73 @@ fn Record.pass_time(edit self, now: Duration) {
   }
 }
 
+fn Record.hear(edit self, value: Int, status: Status, chosen: Int, since_choice: Duration) {
+  @reported = value
+  has_missed = status is :pending | :failed and not @is_owed and not @is_near(chosen)
+  if @is_offline and has_missed and since_choice < @device.catch_up and not @was_caught_up {
+    @is_owed = true
+    @was_caught_up = true
+  }
+
+  @unanswered = none
+  @is_silent = false
+  @is_offline = false
+}
+
 type Onlooker {
   control: Control,
   records: List<Record>,
   now: Duration = 0s,
   wake_at: Duration? = none,
   chosen: Int = -1,
-  was_dismissed: Bool = false,
+  chosen_at: Duration = 0s,
 }
 
-fn Onlooker.choose(edit self, value: Int, is_release: Bool) {
+fn Onlooker.choose(edit self, value: Int) {
   @chosen = value
-  @was_dismissed = false
-  for edit record in @records { record.is_owed_release = is_release }
+  @chosen_at = @now
+  for edit record in @records {
+    record.is_owed = true
+    record.was_caught_up = false
+    record.was_dismissed = false
+  }
 }
+
+fn Onlooker.status_of(self, which: Size) -> Status { @control.members()[which].status }
 
 fn Onlooker.act(edit self, step: Step) -> Update {
   match step {
     :press => @control.press(@now)
     :drag(value) => {
-      if not @control.is_held() or @control.value() != value { @choose(value, is_release: false) }
+      if not @control.is_held() or @control.value() != value { @choose(value) }
       @control.drag(value, @now)
     }
     :release(value) => {
-      @choose(value, is_release: true)
+      @choose(value)
       @control.release(value, @now)
     }
     :toggle => {
-      @choose(if (@control.value() else 0) == 0 { 6 } else { 0 }, is_release: true)
+      @choose(if (@control.value() else 0) == 0 { 6 } else { 0 })
       @control.toggle(@now)
     }
     :let_go => @control.let_go(@now)
     :dismiss => {
-      if @control.status() is :failed { @was_dismissed = true }
+      for index, member in @control.members() {
+        if member.status is :failed { @records[index].was_dismissed = true }
+      }
+
       @control.dismiss_failure(@now)
     }
     :report(which, value) => {
-      @records[which].reported = value
-      @records[which].unanswered = none
-      @records[which].is_silent = false
+      status = @status_of(which)
+      @records[which].hear(value, status, @chosen, @now - @chosen_at)
       @control.report(@records[which].device.id, value, @now)
+    }
+    :offline(which) => {
+      if @status_of(which) is :confirmed { @records[which].unanswered = none }
+      @records[which].is_silent = true
+      @records[which].is_offline = true
+      @control.mark_offline(@records[which].device.id, @now)
     }
     :wait(tenths) => {
       @now += 100ms * tenths
@@ -99,7 +131,7 @@ fn Onlooker.watch(edit self, step: Step) {
   expect @control.is_held() == match step {
     :press | :drag(_) => true
     :release(_) | :toggle | :let_go => false
-    :dismiss | :report(_, _) | :wait(_) => was_held
+    :dismiss | :report(_, _) | :offline(_) | :wait(_) => was_held
   }
 
   if step is :drag(chosen) | :release(chosen) {
@@ -117,19 +149,21 @@ fn Onlooker.watch(edit self, step: Step) {
 
   if update.wake_at is some(next) { expect next > @now }
   @wake_at = update.wake_at
+  expect update.offline_count == @records.count(record => record.is_offline)
 
   for index, edit record in @records {
     for command in update.commands.filter(command => command.device == record.device.id) {
-      expect command.value == @chosen
+      expect command.value == @chosen and record.is_owed
       if record.sent_at is some(sent_at) { expect @now - sent_at >= record.device.spacing }
       record.sent_at = @now
-      record.is_owed_release = false
+      record.is_owed = false
       record.has_agreed = false
       record.unanswered = command.value
     }
 
     // A silent device is never confirmed, and no other fails while its last report agrees.
     member = @control.members()[index]
+    expect member.is_offline == record.is_offline
     if record.is_silent {
       expect member.status != :confirmed
       if record.unanswered is not none { expect member.status == :pending }
@@ -138,15 +172,17 @@ fn Onlooker.watch(edit self, step: Step) {
       record.has_agreed = true
     }
 
-    if update.status is :confirmed { expect record.is_near(@chosen) }
-    if record.is_owed_release {
+    if update.status is :confirmed { expect record.is_near(@chosen) and not record.is_offline }
+    if update.status is :partial { expect record.is_near(@chosen) or record.is_offline }
+    if record.is_owed {
+      expect member.status == :pending
       expect record.sent_at is some(sent_at) and @now - sent_at < record.device.spacing
     }
   }
 }
 
 const pair: List<Device> = [
-  Device { id: "exact", timeout: 1s },
+  Device { id: "exact", timeout: 1s, catch_up: 1500ms },
   Device { id: "rough", spacing: 900ms, timeout: 700ms, tolerance: 1, reports_out_of_order: true },
 ]
 
@@ -164,20 +200,29 @@ test "the rules hold whatever happens" (
     records: devices.map(device => Record { device }),
   }
 
+  may_go_offline = each(false, true)
   for step in steps {
-    onlooker.watch(
-      if step is :report(_, value) and not is_group { :report(0, value) } else { step }
-    )
+    match step {
+      :offline(_) if not may_go_offline => {}
+      :offline(_) if not is_group => onlooker.watch(:offline(0))
+      :report(_, value) if not is_group => onlooker.watch(:report(0, value))
+      else => onlooker.watch(step)
+    }
   }
 
   onlooker.watch(:let_go)
   for _ in 0..20 { onlooker.watch(:wait(1)) }
   expect onlooker.wake_at is none and onlooker.control.status() != :pending
 
-  for record in onlooker.records {
-    expect not record.is_owed_release
+  for index, record in onlooker.records {
+    expect not record.is_owed
     if record.sent_at is not none and not record.has_agreed {
-      expect onlooker.was_dismissed or onlooker.control.status() == :failed
+      expect record.was_dismissed or onlooker.status_of(index) == :failed
+      counts = not record.is_offline or onlooker.records.all(other => other.is_offline)
+      if counts {
+        expect record.was_dismissed or onlooker.control.status() == :failed
+      }
+
       if not is_group { expect onlooker.control.value() == record.reported }
     }
 
@@ -204,6 +249,7 @@ fn take_step(
     :let_go => control.let_go(now)
     :dismiss => control.dismiss_failure(now)
     :report(which, level) => control.report(pair[which].id, origin + sign * level, now)
+    :offline(which) => control.mark_offline(pair[which].id, now)
     :wait(_) => control.tick(now)
   }
 }
@@ -213,7 +259,7 @@ fn expect_alike(plain: Update, other: Update, origin: Int, sign: Int) {
   expect other.commands.map(command => (command.device, Int(command.value)))
     == plain.commands.map(command => (command.device, origin + sign * command.value))
   expect other.status == plain.status and other.is_mixed == plain.is_mixed
-  expect other.wake_at == plain.wake_at
+  expect other.wake_at == plain.wake_at and other.offline_count == plain.offline_count
 }
 
 test "it makes no difference where the range lies" (steps: List<Step>, blend: Blend) {
@@ -277,5 +323,26 @@ test "a report that's just past an end does what one of that end would, and othe
     }
 
     expect overshot.members() == plain.members()
+  }
+}
+
+test "a group with one device offline shows what the other would alone, but is never confirmed" (
+  steps: List<Step>,
+  blend: Blend,
+  gone: Which,
+  last_word: Level,
+) {
+  var group = steady.slider(0, 6, pair, blend), alone = steady.slider(0, 6, [pair[1 - gone]], blend)
+  _ = group.report(pair[gone].id, last_word, 0s)
+  _ = group.mark_offline(pair[gone].id, 0s)
+  var now = 0s
+  for step in steps {
+    if step is :offline(_) or (step is :report(which, _) and which == gone) { continue }
+    if step is :wait(tenths) { now += 100ms * tenths }
+    expected = take_step(edit alone, step, now)
+    update = take_step(edit group, step, now)
+    expect update.value == expected.value and not update.is_mixed
+    expect update.status == if expected.status is :confirmed { :partial } else { expected.status }
+    expect update.commands.filter(command => command.device != pair[gone].id) == expected.commands
   }
 }
