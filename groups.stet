@@ -71,13 +71,18 @@ fn average(values: [Value]) -> Value? {
 
 // The claims about what a control shows are written in these terms.
 
+pub spec fn is_counted(link: Link, links: [Link]) -> Bool {
+  not link.is_offline or every other in links { other.is_offline }
+}
+
 // A device whose request has failed, or that has none, counts as whatever it last reported.
-spec fn share_of(link: Link) -> Value? {
+spec fn share_of(link: Link, links: [Link]) -> Value? {
+  if not is_counted(link, links) { return none }
   if link.status() is :failed | :idle { link.reported } else { link.shown() }
 }
 
 pub spec fn is_blend(blended: Value?, links: [Link], blend: Blend) -> Bool {
-  shares = links.filter_map(link => share_of(link))
+  shares = links.filter_map(link => share_of(link, links))
   value = blended else return shares.is_empty()
   (any share in shares { share <= value })
     and (any share in shares { share >= value })
@@ -89,7 +94,7 @@ pub spec fn is_blend(blended: Value?, links: [Link], blend: Blend) -> Bool {
 }
 
 pub spec fn values_differ(links: [Link]) -> Bool {
-  shares = links.filter_map(link => share_of(link))
+  shares = links.filter_map(link => share_of(link, links))
   any share in shares { share != shares[0] }
 }
 
@@ -97,15 +102,20 @@ spec fn is_rounded_mean(mean: Int, total: Int, count: Int) -> Bool {
   -count < 2 * (mean * count - total) <= count
 }
 
+spec fn has_status(links: [Link], status: Status) -> Bool {
+  any link in links { is_counted(link, links) and link.status() == status }
+}
+
 pub spec fn sums_up(status: Status, links: [Link]) -> Bool {
   match status {
-    :failed => any link in links { link.status() is :failed }
-    :pending => (any link in links { link.status() is :pending })
-      and every link in links { link.status() is not :failed }
-    :idle => (any link in links { link.status() is :idle })
-      and every link in links { link.status() is :idle | :confirmed }
-    :confirmed => every link in links { link.status() is :confirmed }
-    :partial => any link in links { link.is_offline }
+    :failed => has_status(links, :failed)
+    :pending => has_status(links, :pending) and not has_status(links, :failed)
+    :idle => has_status(links, :idle) and every link in links {
+      not is_counted(link, links) or link.status() is :idle | :confirmed
+    }
+    :confirmed => every link in links { link.status() is :confirmed and not link.is_offline }
+    :partial => (any link in links { link.is_offline })
+      and every link in links { not is_counted(link, links) or link.status() is :confirmed }
   }
 }
 

@@ -29,8 +29,7 @@ pub type Link {
   pub readonly sent: Request? = none,
   pub readonly contact: Contact = :unheard,
   pub readonly is_offline: Bool = false,
-  // When the user chose the newest value, and whether the device has been caught up for that
-  // choice.
+  // When the user made the newest choice, and whether the device has been caught up for it.
   pub readonly chosen_at: Duration = 0s,
   pub readonly was_caught_up: Bool = false,
   trail: Trail,
@@ -56,6 +55,8 @@ pub type Link {
 pub fn Link.new(take device: Device) -> Link { Link { device, trail: Trail() } }
 
 pub fn Link.status(self) -> Status {
+  claim result is not :partial
+
   if @queued is not none { return :pending }
   request = @sent else return :idle
   match request.stage {
@@ -153,16 +154,10 @@ pub fn Link.mark_offline(edit self, now: Duration) {
 // The value to send once more to a device that comes back with this report, if there is one.
 fn Link.missed_value(self, reported: Value, now: Duration) -> Value? {
   request = try @sent
-  is_unmet = @queued is none and @status() is :pending | :failed
-  is_in_time = now - @chosen_at < @device.catch_up
-  if is_unmet
-      and not @device.agrees(reported, request.value)
-      and is_in_time
-      and not @was_caught_up {
-    request.value
-  } else {
-    none
-  }
+  if @queued is not none or @status() is not :pending | :failed { return none }
+  if @device.agrees(reported, request.value) { return none }
+  if @was_caught_up or now - @chosen_at >= @device.catch_up { return none }
+  request.value
 }
 
 // A report of the requested value confirms it, unless it echoes an earlier command with others

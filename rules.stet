@@ -3,7 +3,7 @@
 part of steady
 
 // What a call tells the control, apart from the time and whether it's held.
-spec type Input = nothing | choice(Value) | report(Text, Value) | dismissal
+spec type Input = nothing | choice(Value) | report(Text, Value) | offline(Text) | dismissal
 
 // What's true of every call that returns an Update, so a new one has to claim this too.
 spec fn keeps_the_rules(
@@ -15,7 +15,7 @@ spec fn keeps_the_rules(
 ) -> Bool {
   time = latest_time(before, now)
   after.clock == time
-    and sends_just_what_is_due(before.links, after.links, choice_in(input), update.commands, time)
+    and sends_just_what_is_due(before.links, after.links, input, update.commands, time)
     and has_one_for_each_device(update.commands)
     and (every i, link in before.links { follows_its_request(link, after.links[i], input, time) })
     and wakes_in_time(after.links, update.wake_at, time)
@@ -25,6 +25,7 @@ spec fn keeps_the_rules(
     and groups.sums_up(update.status, after.links)
     and (after.is_held() or groups.is_blend(update.value, after.links, after.blend))
     and update.is_mixed == groups.values_differ(after.links)
+    and update.offline_count == after.links.count(link => link.is_offline)
     and (choice_in(input) is none or update.value == choice_in(input))
 }
 
@@ -34,6 +35,27 @@ spec fn choice_in(input: Input) -> Value? {
 
 spec fn report_in(input: Input, link: Link) -> Value? {
   if input is :report(id, value) and id == link.device.id { value } else { none }
+}
+
+spec fn goes_offline(input: Input, link: Link) -> Bool {
+  input is :offline(id) and id == link.device.id
+}
+
+// Whether this call brings the device back, and has its request sent once more.
+spec fn is_caught_up(link: Link, input: Input, now: Duration) -> Bool {
+  link.is_offline
+    and report_in(input, link) is some(reported)
+    and link.status() is :pending | :failed
+    and link.queued is none
+    and link.sent is some(request)
+    and not link.device.agrees(reported, request.value)
+    and now - link.chosen_at < link.device.catch_up
+    and not link.was_caught_up
+}
+
+// The value that's waiting for this device once the call has been taken in, if there is one.
+spec fn owed_to(link: Link, input: Input, now: Duration) -> Value? {
+  if is_caught_up(link, input, now) { link.sent?.value } else { choice_in(input) else link.queued }
 }
 
 spec fn latest_time(control: Control, now: Duration) -> Duration {
@@ -108,16 +130,16 @@ spec fn loses_nothing(before: [Link], after: [Link], commands: [Command]) -> Boo
 spec fn sends_just_what_is_due(
   before: [Link],
   after: [Link],
-  choice: Value?,
+  input: Input,
   commands: [Command],
   now: Duration,
 ) -> Bool {
   after.size == before.size
-    and (every i, link in before { takes_its_turn(link, after[i], choice, commands, now) })
+    and (every i, link in before { takes_its_turn(link, after[i], input, commands, now) })
     and every command in commands {
       any link in before {
         link.device.id == command.device
-          and (choice else link.queued) == command.value
+          and owed_to(link, input, now) == command.value
           and link.is_ready(now)
       }
     }
@@ -126,11 +148,11 @@ spec fn sends_just_what_is_due(
 spec fn takes_its_turn(
   before: Link,
   after: Link,
-  choice: Value?,
+  input: Input,
   commands: [Command],
   now: Duration,
 ) -> Bool {
-  newest = choice else before.queued
+  newest = owed_to(before, input, now)
   if newest is some(value) and before.is_ready(now) {
     has_command(commands, before, value) and after.queued is none and after.last_sent_at() == now
   } else {
@@ -153,25 +175,43 @@ spec fn has_one_for_each_device(commands: [Command]) -> Bool {
 // What one call does to one device's request.
 spec fn follows_its_request(before: Link, after: Link, input: Input, now: Duration) -> Bool {
   heard = report_in(input, before)
-  newest = choice_in(input) else before.queued
+  newest = owed_to(before, input, now)
   after.reported == (heard else before.reported)
     and after.contact
-      == contact_after(before, heard, is_sent: newest is not none and before.is_ready(now), now)
+      == contact_after(before, input, is_sent: newest is not none and before.is_ready(now), now)
+    and after.is_offline == (goes_offline(input, before) or (before.is_offline and heard is none))
+    and remembers_the_choice(before, after, input, now)
     and if newest is some(value) {
       after.shown() == value and (not before.is_ready(now) or has_just_sent(after, value, now))
     } else if before.sent is some(request) {
       keeps_its_deadline(request, after, heard, now)
         and has_the_right_status(before, request, after, input, now)
-        and (heard is not none or now >= request.deadline or after.shown() == before.shown())
+        and (heard is not none
+          or now >= request.deadline
+          or (goes_offline(input, before) and before.status() is :confirmed)
+          or after.shown() == before.shown())
     } else {
       after.status() is :idle
     }
 }
 
-// A device goes silent just when a request runs out of time with no report since its command, and
-// no earlier one that agrees. Only its own report ends that. A report answers no command that goes
-// out in the same call.
-spec fn contact_after(before: Link, heard: Value?, is_sent: Bool, now: Duration) -> links.Contact {
+// Only a choice starts the catch-up time, or allows another catch-up.
+spec fn remembers_the_choice(before: Link, after: Link, input: Input, now: Duration) -> Bool {
+  if input is :choice(_) {
+    after.chosen_at == now and not after.was_caught_up
+  } else {
+    after.chosen_at == before.chosen_at
+      and after.was_caught_up == (before.was_caught_up or is_caught_up(before, input, now))
+  }
+}
+
+// A device goes silent just when it goes offline, or a request runs out of time with no report
+// since its command, and no earlier one that agrees. Only its own report ends that. A report
+// answers no command that goes out in the same call.
+spec fn contact_after(before: Link, input: Input, is_sent: Bool, now: Duration) -> links.Contact {
+  if goes_offline(input, before) { return :silent }
+
+  heard = report_in(input, before)
   goes_silent = before.contact is :unheard
     and before.sent is some(request)
     and request.is_open()
@@ -210,6 +250,17 @@ spec fn has_the_right_status(
   has_news = report_in(input, before) is not none
   is_there = after.is_at(request.value)
   status = after.status()
+
+  // Time passes first, so a request may be confirmed at its deadline before the device goes
+  // offline.
+  if goes_offline(input, before) {
+    return status == match before.status() {
+      :confirmed => :idle
+      :pending if is_late => if before.is_at(request.value) { :idle } else { :failed }
+      else => before.status()
+    }
+  }
+
   match before.status() {
     // A request that was dismissed or overtaken never comes back.
     :idle => status is :idle
@@ -256,6 +307,9 @@ spec fn is_dismissed(before: Link, after: Link) -> Bool {
   after.device == before.device
     and after.reported == before.reported
     and after.contact == before.contact
+    and after.is_offline == before.is_offline
+    and after.chosen_at == before.chosen_at
+    and after.was_caught_up == before.was_caught_up
     and after.queued == before.queued
     and if before.sent is some(request) and request.stage is :failed {
       after.sent == Request { ..request, stage: :closed }
@@ -264,11 +318,14 @@ spec fn is_dismissed(before: Link, after: Link) -> Bool {
     }
 }
 
-// A request replaces the queued value, and touches nothing else.
-spec fn is_requested(before: Link, after: Link, value: Value) -> Bool {
+// A request replaces the queued value and starts the catch-up time, and touches nothing else.
+spec fn is_requested(before: Link, after: Link, value: Value, now: Duration) -> Bool {
   after.device == before.device
     and after.reported == before.reported
     and after.contact == before.contact
+    and after.is_offline == before.is_offline
+    and after.chosen_at == now
+    and not after.was_caught_up
     and after.queued == value
     and after.sent == before.sent
 }
@@ -277,6 +334,7 @@ spec fn is_valid_setup(low: Value, high: Value, members: [Device]) -> Bool {
   low < high and not members.is_empty() and every i, member in members {
     member.spacing >= 0s
       and member.timeout > 0s
+      and member.catch_up >= 0s
       and member.tolerance < high - low
       and every j in 0..i { members[j].id != member.id }
   }
@@ -301,5 +359,6 @@ spec fn is_fresh(
         and link.queued is none
         and link.sent is none
         and link.contact is :unheard
+        and not link.is_offline
     }
 }

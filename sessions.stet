@@ -4,7 +4,16 @@
 
 part of steady
 
-type Call = press | drag(Int) | release(Int) | toggle | let_go | report(Text, Int) | dismiss | tick
+type Call =
+  | press
+  | drag(Int)
+  | release(Int)
+  | toggle
+  | let_go
+  | report(Text, Int)
+  | mark_offline(Text)
+  | dismiss
+  | tick
 
 // However long the session, a device is only sent the user's newest value, and never too soon.
 fn is_never_flooded_or_misled(
@@ -24,7 +33,7 @@ fn is_never_flooded_or_misled(
     invariant control.clock == clock and which < control.links.size
     invariant control.links[which].device == device
       and control.links[which].last_sent_at() == sent_at
-    invariant control.links[which].queued is none or control.links[which].queued == chosen
+    invariant (control.links[which].queued else control.links[which].sent?.value) == chosen
 
     spec before = control.links[which]
     held_at = if control.is_held() { control.value() } else { none }
@@ -46,8 +55,8 @@ fn is_never_flooded_or_misled(
   true
 }
 
-// Once a device has failed without answering its command, neither it nor the control is confirmed
-// again until it reports, whatever the user does meanwhile.
+// Once a device has gone offline or failed without answering its command, neither it nor the
+// control is confirmed again until it reports, whatever the user does meanwhile.
 fn never_trusts_a_silent_device(
   edit control: Control,
   which: Size,
@@ -71,6 +80,7 @@ fn never_trusts_a_silent_device(
     if update.commands.any(command => command.device == id) { is_unanswered = true }
     status = control.members()[which].status
     if is_unanswered and status is :failed { is_silent = true }
+    if call is :mark_offline(device) and device == id { is_silent = true }
     if is_silent and (status is :confirmed or update.status is :confirmed) { return false }
   }
 
@@ -92,6 +102,7 @@ fn make_call(edit control: Control, call: Call, now: Duration) -> Update fails I
     :toggle => control.toggle(now)
     :let_go => control.let_go(now)
     :report(device, value) => control.report(device, value, now)
+    :mark_offline(device) => control.mark_offline(device, now)
     :dismiss => control.dismiss_failure(now)
     :tick => control.tick(now)
   }
@@ -104,13 +115,14 @@ spec fn input_of(control: Control, call: Call) -> Input {
     :release(value) => :choice(Value.of(value) else 0)
     :toggle => :choice(other_end(control))
     :report(device, value) => :report(device, nearest_in_range(control, value))
+    :mark_offline(device) => :offline(device)
     :dismiss => :dismissal
   }
 }
 
 // After a release in any state, a caller who only ticks at each `wake_at` sends the value to every
 // device, and comes to rest within two ticks for each. If no report comes, a device that's
-// elsewhere or was already silent has then failed.
+// elsewhere or was already silent has then failed, and so has the control if that device counts.
 fn is_seen_through(edit control: Control, which: Size, value: Int, now: Duration) -> Bool {
   claim result
 
@@ -143,7 +155,10 @@ fn is_seen_through(edit control: Control, which: Size, value: Int, now: Duration
   is_there =
     member.reported is some(reported) and value - tolerance <= reported <= value + tolerance
   is_at_rest = update.wake_at is none and update.status is not :pending
-  was_sent and is_at_rest and ((is_there and not was_silent) or update.status is :failed)
+  members = control.members()
+  is_left_out = members[which].is_offline and members.any(other => not other.is_offline)
+  has_failed = members[which].status is :failed and (update.status is :failed or is_left_out)
+  was_sent and is_at_rest and ((is_there and not was_silent) or has_failed)
 }
 
 // Wherever in the range the user lets go, a device that answers within its tolerance has obeyed.

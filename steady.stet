@@ -229,6 +229,14 @@ export fn Control.report(edit self, device: Str, value: Int, now: Duration) -> U
 // The hub says that a device is gone. It stays offline until its next report. Hubs can be wrong, so
 // it's still sent every request.
 export fn Control.mark_offline(edit self, device: Str, now: Duration) -> Update fails InputError {
+  claim succeeds == any link in old @links { link.device.id == device }
+  claim if succeeds {
+    keeps_the_rules(old self, self, :offline(device), now, result)
+      and loses_nothing(old @links, @links, result.commands)
+  } else {
+    identical(self, old self)
+  }
+
   index = @links.find_where(link => link.device.id == device) else fail :unknown_device(device)
   time = @time_at(now)
   @links[index].mark_offline(time)
@@ -261,7 +269,9 @@ export fn Control.tick(edit self, now: Duration) -> Update {
   // A request that was never confirmed gives way to the last report, and is marked as failed.
   claim every i, before in old @links {
     if before.is_overdue(moment) {
-      result.status is :failed and @links[i].shown() == before.reported
+      @links[i].status() is :failed
+        and @links[i].shown() == before.reported
+        and (result.status is :failed or not groups.is_counted(before, old @links))
     }
   }
 
@@ -332,7 +342,9 @@ fn Control.request(edit self, value: Value, now: Duration) {
   proved require @low <= value <= @high
 
   claim identical(self, Control { ..old self, links: @links }) and @links.size == (old @links).size
-  claim every i, before in old @links { is_requested(before, @links[i], value) }
+  claim every i, before in old @links {
+    is_requested(before, @links[i], value, latest_time(old self, now))
+  }
 
   time = @time_at(now)
   for edit link in @links { link.request(value, time) }
@@ -348,7 +360,7 @@ fn Control.time_at(self, now: Duration) -> Duration { max(now, @clock else now) 
 // Brings every device up to this time, and returns the commands whose turn has come.
 fn advance(edit all: List<Link>, now: Duration) -> List<Command> {
   claim loses_nothing(old all, all, result)
-  claim sends_just_what_is_due(old all, all, none, result, now)
+  claim sends_just_what_is_due(old all, all, :nothing, result, now)
   claim if has_distinct_ids(old all) { has_one_for_each_device(result) }
   claim every i, before in old all { follows_its_request(before, all[i], :nothing, now) }
 
@@ -359,7 +371,11 @@ fn advance(edit all: List<Link>, now: Duration) -> List<Command> {
   }
 
   var commands = List<Command>()
-  for edit link in all {
+  for done, edit link in all {
+    invariant every command in commands {
+      any earlier in (old all)[..done] { earlier.device.id == command.device }
+    }
+
     link.expire(now)
     if link.send_due(now) is some(value) {
       commands.push(Command { device: link.device.id, value })
