@@ -90,29 +90,33 @@ The newest value then goes to that device alone, once its spacing allows, unless
 
 ## What's proved
 These are proved of every call, in any state and for a group of any size. [rules.stet](rules.stet) has the exact terms.
-- **Holding.** No report, tick or `dismiss_failure` moves a held control, or ends the hold. `release`, `toggle` and `let_go` do end it.
+- **Holding.** No report, tick, `mark_offline` or `dismiss_failure` moves a held control, or ends the hold. `release`, `toggle` and `let_go` do end it.
 - **Choosing.** A drag or a release draws its value, and a toggle draws the other end of the range. That value is sent or queued for every device, unless it's a drag to where the control is already held. Only a newer choice replaces a queued value.
-- **Sending.** A call sends the newest value to each device that's waiting for it and has had its spacing. It sends that once, and nothing else.
+- **Sending.** A call sends the newest value to each device that's waiting for it and has had its spacing. It sends that once, and nothing else. Only a choice or a catch-up makes a device wait for a value.
 - **Deadlines.** Each command gets a deadline one timeout later. Only that device's reports can move it, each to one timeout after the report. A request doesn't fail before its deadline, or stay pending after it.
-- **Failing.** If the deadline comes with the device elsewhere or silent, the device and the control are marked as failed. The device stays failed until a new request, a report that agrees, or `dismiss_failure`, which clears every failed device. An idle device stays idle until a new request.
+- **Failing.** If the deadline comes with the device elsewhere or silent, the device is marked as failed, and so is the control if the device counts. The device stays failed until a new request, a catch-up, a report that agrees, or `dismiss_failure`, which clears every failed device. An idle device stays idle until a new request.
 - **Confirming.** A device is only confirmed while its last report is within its tolerance of the request, and only failed while it isn't or the device is silent. That report may be from before the request.
-- **Silence.** A device goes silent just when a request fails with no report since its command, and only its own accepted report ends that. A silent device is never confirmed.
-- **Drawing.** Unless the control is held, an Update's `value` is the blend of its devices' values. A failed or idle device counts as its last report, and a confirmed one is within its tolerance of that. The `status` sums up the devices' as in the table above. Held or not, `is_mixed` is true just when two devices' values differ.
+- **Silence.** A device goes silent just when it goes offline or a request fails with no report since its command, and only its own accepted report ends that. A silent device is never confirmed.
+- **Offline.** A device is offline just from `mark_offline` until its next accepted report, and `offline_count` and `members` say so. Going offline lets time pass, and then makes a confirmed device idle and leaves any other status alone.
+- **Catching up.** A device is caught up just when the four conditions above hold. It then counts as the requested value, and its command is spaced and timed like any other.
+- **Drawing.** Unless the control is held, an Update's `value` is the blend of the values of the devices that count. A failed or idle device counts as its last report, and a confirmed one is within its tolerance of that. The `status` sums up theirs as in the table above. Held or not, `is_mixed` is true just when two of them have different values.
 - **Range.** No Update draws a value outside the range. A report within its device's tolerance of the range is accepted, and recorded as the nearest value inside it.
 - **Waking.** `wake_at` is the first time at which a queued value or a deadline is due, and is none just when no device is pending. It's always in the future, short of the end of a Duration's range.
 - **Input.** Valid settings and calls are accepted. Others are refused, and change nothing. A time that goes backward counts as the latest one for spacing and deadlines. No call panics.
 
-Four rules are also proved of whole sessions, in [sessions.stet](sessions.stet).
+These rules are also proved, mostly of whole sessions, in [sessions.stet](sessions.stet).
 - Whatever calls are made, a device is only sent the user's newest value, and never sooner than its spacing allows.
-- Once a device has failed with no report since its command, neither it nor the control is confirmed until it reports.
+- A device is sent each choice at most once, or twice if it has come back from being offline within its catch-up time of that choice. With a catch-up time of 0, or if it never goes offline, it's never twice.
+- The control is never `confirmed` while a device is offline, or `partial` while none is. While a device is online, the control only fails if an online one has, and if it isn't held, the offline ones' reports and requests make no difference to its value or status.
+- Once a device has gone offline, or failed with no report since its command, neither it nor the control is confirmed until it reports.
 - If a device answers a release within its tolerance, even past an end of the range, that report is accepted and agrees with the request, and the device is pending or confirmed.
-- After a release, a caller who only ticks at each `wake_at` sends the value to every device, and nothing is pending after at most two ticks for each device. If no report comes, and a device is elsewhere or was already silent, the control has then failed.
+- After a release, a caller who only ticks at each `wake_at` sends the value to every device, and nothing is pending after at most two ticks for each device. If no report comes, and a device is elsewhere or was already silent, that device has then failed, and so has the control if the device counts.
 
 The proofs stop at the Update, so sending its commands and setting the timer are up to you. No rule relies on a check at run time.
 
 ## What's only tested
 - Telling echoes and fades from outside changes. So it's only tested that an echo leaves a control still when it isn't held, that an outside change or a confirmation shows before the deadline, and that a later outside change makes a confirmed request idle and not failed.
 - Which reports earn a fade more time. So it's only tested that a slow fade doesn't fail, and that a device which keeps reporting can't keep a request pending forever.
-- `on_off`, which error a refusal gives, and calls from JavaScript.
+- `on_off`, the settings' defaults, which error a refusal gives, and calls from JavaScript.
 
-The tests use examples, generated steps, and simulated lamps that lag, fade, round, lose commands and get set by somebody else before, during and after a request. No real device has been tried. [NOTES.md](NOTES.md) says what happens when a report could mean two things.
+The tests use examples, generated steps, and simulated lamps that lag, fade, round, lose commands, lose power and get set by somebody else before, during and after a request. No real device has been tried. [NOTES.md](NOTES.md) says what happens when a report could mean two things.

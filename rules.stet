@@ -360,5 +360,6 @@ spec fn is_fresh(
         and link.sent is none
         and link.contact is :unheard
         and not link.is_offline
+        and not link.was_caught_up
     }
 }

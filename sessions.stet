@@ -55,6 +55,91 @@ fn is_never_flooded_or_misled(
   true
 }
 
+// However long the session, a device is sent each choice at most once. It may be sent it a second
+// time only if it has come back from being offline, within its catch-up time of that choice.
+fn is_only_retried_once_and_in_time(
+  low: Value,
+  high: Value,
+  members: [Device],
+  blend: Blend,
+  which: Size,
+  calls: [(Call, Duration)],
+) -> Bool {
+  claim result
+
+  device = members.get(which) else return true
+  var control = slider(low, high, members, blend) catch _ { return true }
+  var clock: Duration? = none, chosen_at: Duration? = none
+  var is_offline = false, was_back_in_time = false, times_sent = 0
+  for (call, now) in calls {
+    invariant control.clock == clock and which < control.links.size
+    invariant control.links[which].device == device
+      and control.links[which].is_offline == is_offline
+    invariant if chosen_at is some(then) {
+      control.links[which].chosen_at == then and clock is some(last) and then <= last
+    } else {
+      control.links[which].status() is :idle
+    }
+
+    invariant not control.links[which].was_caught_up or (was_back_in_time and device.catch_up > 0s)
+    invariant 0 <= times_sent <= commands_so_far(control.links[which])
+
+    held_at = if control.is_held() { control.value() } else { none }
+    update = make_call(edit control, call, now) catch _ { continue }
+    time = max(now, clock else now)
+    clock = time
+    if call is :release(_) | :toggle or (call is :drag(_) and update.value != held_at) {
+      chosen_at = time
+      was_back_in_time = false
+      times_sent = 0
+    }
+
+    if call is :mark_offline(id) and id == device.id { is_offline = true }
+    if call is :report(id, _) and id == device.id and is_offline {
+      is_offline = false
+      if chosen_at is some(then) and time - then < device.catch_up { was_back_in_time = true }
+    }
+
+    if update.commands.any(command => command.device == device.id) { times_sent += 1 }
+    if times_sent > (if was_back_in_time and device.catch_up > 0s { 2 } else { 1 }) { return false }
+  }
+
+  true
+}
+
+// How many commands the newest choice has led to.
+spec fn commands_so_far(link: Link) -> Int {
+  (if link.was_caught_up { 2 } else { 1 }) - (if link.queued is none { 0 } else { 1 })
+}
+
+// After any call, a control isn't confirmed while a device is offline, or partial while none is.
+// While a device is online, the control only fails if one that's online has.
+fn is_fair_to_offline_devices(edit control: Control, call: Call, now: Duration) -> Bool {
+  claim result
+
+  update = make_call(edit control, call, now) catch _ { return true }
+  members = control.members()
+  match update.status {
+    :confirmed => members.all(member => not member.is_offline)
+    :partial => members.any(member => member.is_offline)
+    :failed => members.all(member => member.is_offline)
+      or members.any(member => not member.is_offline and member.status is :failed)
+    :idle | :pending => true
+  }
+}
+
+// While a device is online, nothing about the offline ones makes a difference to the value or the
+// status of a control that isn't held.
+pub proof fn gives_offline_devices_no_share(one: Control, other: Control) {
+  require one.blend == other.blend and not one.is_held() and not other.is_held()
+  require one.links.size == other.links.size and any link in one.links { not link.is_offline }
+  require every i, link in one.links {
+    identical(link, other.links[i]) or (link.is_offline and other.links[i].is_offline)
+  }
+
+  claim one.value() == other.value() and one.status() == other.status()
+}
+
 // Once a device has gone offline or failed without answering its command, neither it nor the
 // control is confirmed again until it reports, whatever the user does meanwhile.
 fn never_trusts_a_silent_device(
