@@ -11,8 +11,7 @@ pub type Blend = average | highest | lowest
 pub fn blended_value(links: [Link], blend: Blend) -> Value? {
   claim is_blend(result, links, blend)
 
-  all_offline = are_all_offline(links)
-  values = links.filter_map(link => if counts(link, all_offline) { link.shown() } else { none })
+  values = counted_values(links)
   match blend {
     :average => average(values)
     :highest => values.max()
@@ -34,7 +33,8 @@ pub fn overall_status(links: [Link]) -> Status {
 pub fn is_mixed(links: [Link]) -> Bool {
   claim result == values_differ(links)
 
-  blended_value(links, :lowest) != blended_value(links, :highest)
+  values = counted_values(links)
+  values.min() != values.max()
 }
 
 // This covers offline devices too, since they're still sent their commands.
@@ -47,6 +47,11 @@ pub fn first_wake(links: [Link]) -> Duration? {
   }
 
   links.filter_map(link => link.wake_at()).min()
+}
+
+pub fn counted_values(links: [Link]) -> List<Value> {
+  all_offline = are_all_offline(links)
+  links.filter_map(link => if counts(link, all_offline) { link.shown() } else { none })
 }
 
 // While any device is online, only the online ones count toward what the control shows.

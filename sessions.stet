@@ -138,6 +138,8 @@ pub proof fn gives_offline_devices_no_share(one: Control, other: Control) {
   }
 
   claim one.value() == other.value() and one.status() == other.status()
+
+  prove groups.counted_values(one.links) == groups.counted_values(other.links)
 }
 
 // Once a device has gone offline or failed without answering its command, neither it nor the

@@ -335,7 +335,10 @@ fn Control.release_at(edit self, value: Value, now: Duration) -> Update {
 
   // This is sent even if a drag has just sent the same value, since that may have been lost.
   @request(value, now)
-  @let_go(now)
+  update = @let_go(now)
+  prove every link in @links { link.shown() == value }
+  prove any link in @links { groups.is_counted(link, @links) }
+  update
 }
 
 fn Control.request(edit self, value: Value, now: Duration) {
