@@ -37,6 +37,14 @@ const building = slider(0, 100, lamps);
 for (const { device, value } of building.release(70, 0).commands) building.report(device, value, 500);
 assert.equal(building.status(), "confirmed");
 
+// It loses power, misses a request, and is caught up one lamp at a time.
+for (const { id } of lamps) building.markOffline(id, 1000);
+building.release(30, 2000);
+assert.equal(building.tick(5000).status, "failed");
+for (const { id } of lamps) assert.deepEqual(building.report(id, 100, 6000).commands, [{ device: id, value: 30 }]);
+for (const { id } of lamps) building.report(id, 30, 6500);
+assert.equal(building.status(), "confirmed");
+
 // A drag goes back and forth for an hour, with each echo a second behind.
 const inFlight = [];
 for (let frame = 0; frame < 180_000; frame++) {
