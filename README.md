@@ -63,7 +63,7 @@ A toggle goes by what's drawn, failed devices included. So until you mark it off
 
 | Status | Meaning, among the devices that [count](#offline-devices) |
 |-|-|
-| `failed` | Some device didn't reach the value in time, or stayed silent, so its last report is used. This lasts until a new request, a late confirmation or `dismiss_failure`. |
+| `failed` | Some device didn't reach the value in time, or stayed silent, so its last report is used. This lasts until a new request, a catch-up, a late confirmation or `dismiss_failure`, or until that device stops counting. |
 | `pending` | None has failed, and some device has yet to answer. |
 | `confirmed` | Every device's last report agrees with the request, none is silent, and none is offline. |
 | `partial` | It would be `confirmed`, but some device is offline. One member's own status is never this. |
@@ -107,7 +107,7 @@ These are proved of every call, in any state and for a group of any size. [rules
 These rules are also proved, mostly of whole sessions, in [sessions.stet](sessions.stet).
 - Whatever calls are made, a device is only sent the user's newest value, and never sooner than its spacing allows.
 - A device is sent each choice at most once, or twice if it has come back from being offline within its catch-up time of that choice. With a catch-up time of 0, or if it never goes offline, it's never twice.
-- The control is never `confirmed` while a device is offline, or `partial` while none is. While a device is online, the control only fails if an online one has, and if it isn't held, the offline ones' reports and requests make no difference to its value or status.
+- The control is never `confirmed` while a device is offline, or `partial` while none is. While a device is online, the control only fails if an online one has, and if it isn't held, the offline ones' last reports and requests make no difference to its value or status.
 - Once a device has gone offline, or failed with no report since its command, neither it nor the control is confirmed until it reports.
 - If a device answers a release within its tolerance, even past an end of the range, that report is accepted and agrees with the request, and the device is pending or confirmed.
 - After a release, a caller who only ticks at each `wake_at` sends the value to every device, and nothing is pending after at most two ticks for each device. If no report comes, and a device is elsewhere or was already silent, that device has then failed, and so has the control if the device counts.
