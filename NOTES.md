@@ -1,23 +1,25 @@
 # Notes
 
 ## Open questions
-- Should rule 5 outlast going offline? A confirmed request then becomes `idle`, so a late echo or a fade's step that brings the device back moves the control. I read rule 5 as covering requests that still stand, since the control also follows echoes after a failure or a dismissal. The other way is to reopen the request, but a lamp that obeyed and then lost power could then fail.
+- Should `let_go` send the dragged value to a device that doesn't follow drags? The ticket names only a release and a toggle, but rule 2 says that the value I let go at goes to every device. So it's sent, and I read rule 12 as covering the values on the way there. A pointer that's lost in the middle of a drag therefore moves a blind to where it was lost. The other way is to drop the value, which would leave a group's blinds apart from its lamps, and lose a released value that the drag had replaced.
 
 ## Rules that must always hold
 1. No report moves a control while I'm holding it.
 2. The value that I let go at is always sent, to every device, unless I choose a newer one first.
 3. If a device that counts never confirms my request, the control goes back to what the device last reported, and says that it failed. While any device is online, only the online ones count. Otherwise they all do.
 4. A device is only sent values that I chose, and never faster than it can take them.
-5. Echoes of my own commands, and the fades between them, don't move the control. Somebody else's change does. The exception is a request that somebody overtook after its confirmation: if its command lands later, the control follows the device back, fade and all.
+5. Echoes of my own commands, and the fades between them, don't move the control. Somebody else's change does. The exception is a request that somebody overtook after its confirmation: if its command lands later, the control follows the device back, fade and all. And once a confirmed device has gone offline, its request is over, so the control follows whatever it reports next, even a late echo.
 6. The control doesn't lie to me: once nothing is pending, it shows what the devices that count last reported, give or take their rounding.
 7. A device that has gone silent, as an offline one has, never confirms a request until I hear from it again.
 8. A device that rounds my value past an end of the range, within its tolerance, has obeyed me, and the control never draws a value outside its range.
 9. A device that comes back is only caught up to my newest value, at most once for each choice, and never if it's back too late.
 10. While a device is offline, the control never says `confirmed`. While another is online, the offline one never makes it fail, and has no share in its value once I let go.
 11. If I never say that a device is offline, none is left out or caught up, and the control never says `partial`.
+12. A device that doesn't follow drags is never sent a value that I only dragged past. While the dragged value waits for me to let go, the device is pending and adds nothing to the wake time.
+13. If every device follows drags, no value waits for me to let go, and a pending control always has a wake time.
 
 ## Other rules
-- A device goes silent at a command's deadline even if a newer value is waiting for its turn, though the control then stays `pending`. A command that's followed by another command before its deadline never fails, so it makes no device silent.
+- A device goes silent at a command's deadline even if a newer value is waiting for its turn or for the end of a drag, though the control then stays `pending`. A command that's followed by another command before its deadline never fails, so it makes no device silent.
 - Since a report that's just past an end counts as that end, it confirms any request that the end would. A fade's step from one such value to another counts as a repeat, and earns no more time.
 - An unknown device's report is refused as out of range if it is, and otherwise as unknown.
 - A report is no answer to a command that the same call sends.
@@ -35,8 +37,9 @@
 - A command stays recent while the device creeps on within its tolerance of it, but not while a reading only flickers there.
 - A confirmed control stays at the user's value, and doesn't snap to the device's rounding of it.
 - A drag to the value that's already held sends nothing. A release is sent even if a drag has just sent that value, and waits for the spacing like any command.
+- A drag with no `press` before it is a choice even if it's to the value that's drawn, and so is a drag away and back. Either holds that value back from a device that doesn't follow drags.
 - Apart from a catch-up, a command is never retried. A failed one isn't undone.
-- A release is a new choice even if a drag has just chosen that value, so it starts the catch-up time again. `let_go`, and a drag to the value that's already held, don't.
+- A release is a new choice even if a drag has just chosen that value, so it starts the catch-up time again. `let_go`, and a drag to the value that's already held, don't. That's so even if `let_go` is what sends the value.
 - A catch-up that's waiting for its spacing is sent unless a newer choice replaces it, even if the catch-up time runs out, the device reports the value or goes offline again, or I dismiss a failure.
 - A report that brings a device back while a value is waiting for it doesn't use up the catch-up for that choice.
 - `dismiss_failure` clears an offline device's failure too, and so calls off its catch-up, even if the control wasn't showing that failure.
