@@ -23,6 +23,9 @@ pub data Device {
   // If it comes back online sooner than this after the user's choice, and has missed that value,
   // it's sent it once more. Use 0 where a late command is unsafe, as for a door or a heater.
   catch_up: Duration = 30s,
+  // Whether it's sent values during a drag. Clear this where each command has a cost, as for a
+  // blind or a thermostat. It's then only sent the value that the user lets go at.
+  follows_drags: Bool = true,
 }
 
 // Whether the device could report this value after obeying that request.

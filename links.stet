@@ -26,6 +26,8 @@ pub type Link {
   pub readonly reported: Value? = none,
   // The newest value that the user chose, while it waits for its turn to be sent.
   pub readonly queued: Value? = none,
+  // Whether that value has to wait for the user to let go, too.
+  pub readonly is_held_back: Bool = false,
   pub readonly sent: Request? = none,
   pub readonly contact: Contact = :unheard,
   pub readonly is_offline: Bool = false,
@@ -83,13 +85,15 @@ pub fn Link.wake_at(self) -> Duration? {
   claim if @sent is not none { (result is not none) == (@status() is :pending) }
   claim if @queued is not none and result is some(time) { @is_ready(time) }
 
+  if @is_held_back { return none }
   request = try @sent
   if @queued is not none { return request.sent_at + @device.spacing }
   if request.is_open() { request.deadline } else { none }
 }
 
-pub fn Link.request(edit self, value: Value, now: Duration) {
+pub fn Link.request(edit self, value: Value, now: Duration, is_drag: Bool = false) {
   @queued = value
+  @is_held_back = is_drag and not @device.follows_drags
   @chosen_at = now
   @was_caught_up = false
 }
@@ -99,6 +103,7 @@ pub fn Link.send_due(edit self, now: Duration) -> Value? {
   claim result == if (old self).is_ready(now) { old @queued } else { none }
 
   value = try @queued
+  if @is_held_back { return none }
   if @sent is some(previous) and now < previous.sent_at + @device.spacing { return none }
 
   // A device that's already there may have no change to report.

@@ -34,7 +34,8 @@ pub data Update {
   is_mixed: Bool,
   // Send these now. Each is returned just once.
   commands: List<Command>,
-  // When to call `tick`, in place of any time given earlier. It's none if no device is pending.
+  // When to call `tick`, in place of any time given earlier. It's none if no device is pending,
+  // apart from those that are waiting for a drag to end.
   wake_at: Duration?,
   // How many of the devices are offline.
   offline_count: Size,
@@ -153,8 +154,9 @@ export fn Control.drag(edit self, value: Int, now: Duration) -> Update fails Inp
   chosen = @checked(value)
 
   // A resting finger gives a stream of events, which shouldn't each become a command.
-  if @grip != :held(chosen) { @request(chosen, now) }
+  has_moved = @grip != :held(chosen)
   @grip = :held(chosen)
+  if has_moved { @request(chosen, now, is_drag: true) }
   @tick(now)
 }
 
@@ -334,14 +336,14 @@ fn Control.release_at(edit self, value: Value, now: Duration) -> Update {
   claim every link in @links { is_sent_or_queued(value, link, result.commands) }
 
   // This is sent even if a drag has just sent the same value, since that may have been lost.
-  @request(value, now)
+  @request(value, now, is_drag: false)
   update = @let_go(now)
   prove every link in @links { link.shown() == value }
   prove any link in @links { groups.is_counted(link, @links) }
   update
 }
 
-fn Control.request(edit self, value: Value, now: Duration) {
+fn Control.request(edit self, value: Value, now: Duration, is_drag: Bool) {
   proved require @low <= value <= @high
 
   claim identical(self, Control { ..old self, links: @links }) and @links.size == (old @links).size
@@ -350,7 +352,7 @@ fn Control.request(edit self, value: Value, now: Duration) {
   }
 
   time = @time_at(now)
-  for edit link in @links { link.request(value, time) }
+  for edit link in @links { link.request(value, time, is_drag) }
 }
 
 fn Control.checked(self, value: Int) -> Value fails InputError {

@@ -703,3 +703,119 @@ test "a device that was only silent isn't caught up" {
   update = plug.report("plug", 0, 5s)
   expect update.sends([]) and update.shows(0, :failed)
 }
+
+// A slider with one device that doesn't follow drags, and has reported 0.
+fn blind_at_0(spacing: Duration = 200ms) -> Control {
+  var blind = slider(0, 100, [Device { id: "blind", spacing, follows_drags: false }])
+  _ = blind.report("blind", 0, 0s)
+  blind
+}
+
+fn lamp_and_blind() -> Control {
+  var group = slider(0, 100, [Device { id: "lamp" }, Device { id: "blind", follows_drags: false }])
+  _ = group.report("lamp", 0, 0s)
+  _ = group.report("blind", 0, 0s)
+  group
+}
+
+fn Update.holds_back(self, value: Value) -> Bool {
+  @sends([]) and @shows(value, :pending) and @wake_at is none
+}
+
+test "a blind is sent nothing until the release, however long the drag" {
+  var blind = blind_at_0()
+  expect blind.drag(20, 1s).holds_back(20)
+  expect blind.drag(60, 1500ms).holds_back(60)
+  expect blind.tick(9s).holds_back(60)
+  released = blind.release(70, 9500ms)
+  expect released.sends([70]) and released.wake_at == 12_500ms
+  expect blind.report("blind", 70, 10s).shows(70, :confirmed)
+}
+
+test "a lamp follows a drag that its group's blind doesn't" {
+  var group = lamp_and_blind()
+  dragged = group.drag(40, 1s)
+  expect dragged.commands == [Command { device: "lamp", value: 40 }]
+  expect dragged.shows(40, :pending) and not dragged.is_mixed and dragged.wake_at == 4s
+  expect group.report("lamp", 40, 1300ms).holds_back(40)
+  released = group.release(40, 2s)
+  expect released.sends([40, 40]) and released.wake_at == 5s
+  late = group.tick(5s)
+  expect late.shows(20, :failed) and late.is_mixed
+}
+
+test "a press holds nothing back from a blind, and nor does a drag to the value that's held" {
+  var blind = blind_at_0(spacing: 1s)
+  expect blind.release(30, 1s).sends([30])
+  expect blind.release(50, 1200ms).sends([])
+  _ = blind.press(1500ms)
+  _ = blind.drag(50, 1600ms)
+  update = blind.tick(2s)
+  expect update.sends([50]) and update.wake_at == 5s
+}
+
+test "a blind's release waits for its spacing" {
+  var blind = blind_at_0(spacing: 1s)
+  expect blind.release(30, 1s).sends([30])
+  expect blind.drag(70, 1100ms).holds_back(70)
+  released = blind.release(80, 1500ms)
+  expect released.sends([]) and released.wake_at == 2s
+  expect blind.tick(2s).sends([80])
+}
+
+test "a blind's report during a drag is recorded, and confirms nothing until the release" {
+  var blind = blind_at_0()
+  _ = blind.drag(60, 1s)
+  expect blind.report("blind", 60, 1500ms).holds_back(60)
+  expect blind.members() == [Member { device: "blind", reported: 60, status: :pending }]
+  released = blind.release(60, 2s)
+  expect released.sends([60]) and released.shows(60, :confirmed)
+}
+
+test "a drag ends a blind's failure, and a toggle goes by the dragged value" {
+  var blind = blind_at_0()
+  expect blind.release(50, 1s).sends([50])
+  expect blind.tick(4s).shows(0, :failed)
+  expect blind.drag(30, 5s).holds_back(30)
+  toggled = blind.toggle(6s)
+  expect toggled.sends([0]) and toggled.shows(0, :pending) and toggled.wake_at == 9s
+}
+
+test "a drag replaces the value that a blind was waiting for, even if it comes back to it" {
+  var blind = blind_at_0(spacing: 1s)
+  _ = blind.release(30, 1s)
+  _ = blind.release(50, 1200ms)
+  expect blind.drag(70, 1500ms).holds_back(70)
+  expect blind.drag(50, 1600ms).holds_back(50)
+  expect blind.tick(2s).holds_back(50)
+}
+
+test "a resting finger, a press, a dismissal or a refused release doesn't drive a blind" {
+  var blind = blind_at_0()
+  _ = blind.drag(60, 1s)
+  expect blind.drag(60, 2s).holds_back(60)
+  expect blind.press(3s).holds_back(60)
+  expect blind.dismiss_failure(4s).holds_back(60)
+  expect blind.release(101, 5s) fails :out_of_range(101)
+  expect blind.tick(24h).holds_back(60)
+}
+
+test "a blind goes silent at a deadline that passes during a drag, with or without a tick" {
+  var blind = blind_at_0()
+  _ = blind.release(50, 1s)
+  expect blind.drag(30, 2s).holds_back(30)
+  if each(true, false) { expect blind.tick(4s).holds_back(30) }
+  expect blind.release(0, 5s).shows(0, :pending)
+  expect blind.tick(8s).shows(0, :failed)
+}
+
+test "a blind that comes back during a drag isn't caught up, but is after the release" {
+  var blind = blind_at_0()
+  _ = blind.mark_offline("blind", 500ms)
+  _ = blind.release(50, 1s)
+  _ = blind.drag(30, 2s)
+  expect blind.report("blind", 0, 3s).holds_back(30)
+  expect blind.mark_offline("blind", 4s).holds_back(30)
+  expect blind.release(30, 1m).sends([30])
+  expect blind.report("blind", 0, 1m + 29s).sends([30])
+}
