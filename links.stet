@@ -98,6 +98,9 @@ pub fn Link.request(edit self, value: Value, now: Duration, is_drag: Bool = fals
   @was_caught_up = false
 }
 
+// The user has let go, so a queued value now only waits for its turn.
+pub fn Link.let_go(edit self) { @is_held_back = false }
+
 // Returns the queued value if its turn has come. The caller has to send it.
 pub fn Link.send_due(edit self, now: Duration) -> Value? {
   claim result == if (old self).is_ready(now) { old @queued } else { none }

@@ -187,11 +187,13 @@ export fn Control.toggle(edit self, now: Duration) -> Update {
   @release_at(if is_on { @low } else { @high }, now)
 }
 
-// Ends a hold without choosing a value, as when the pointer is lost. What was dragged to stands.
+// Ends a hold without choosing a value, as when the pointer is lost. What was dragged to stands,
+// and now goes to the devices that don't follow drags.
 export fn Control.let_go(edit self, now: Duration) -> Update {
   claim keeps_the_rules(old self, self, :nothing, now, result) and not @is_held()
   claim loses_nothing(old @links, @links, result.commands)
 
+  for edit link in @links { link.let_go() }
   @grip = :free
   @tick(now)
 }

@@ -819,3 +819,43 @@ test "a blind that comes back during a drag isn't caught up, but is after the re
   expect blind.release(30, 1m).sends([30])
   expect blind.report("blind", 0, 1m + 29s).sends([30])
 }
+
+test "letting go sends the dragged value to the blind alone, and just once" {
+  var group = lamp_and_blind()
+  _ = group.drag(20, 1s)
+  _ = group.drag(60, 1500ms)
+  _ = group.report("lamp", 60, 1800ms)
+  update = group.let_go(2s)
+  expect update.commands == [Command { device: "blind", value: 60 }]
+  expect update.shows(60, :pending) and update.wake_at == 5s
+  expect group.let_go(3s).sends([])
+  expect group.report("blind", 60, 4s).shows(60, :confirmed)
+}
+
+test "a value that was let go at waits for a blind's spacing, and a new press doesn't hold it" {
+  var blind = blind_at_0(spacing: 1s)
+  _ = blind.release(30, 1s)
+  _ = blind.drag(70, 1100ms)
+  update = blind.let_go(1500ms)
+  expect update.sends([]) and update.wake_at == 2s
+  _ = blind.press(1600ms)
+  expect blind.tick(2s).sends([70])
+}
+
+test "letting go after a press alone sends a blind nothing" {
+  var blind = blind_at_0()
+  _ = blind.press(1s)
+  _ = blind.drag(0, 1100ms)
+  update = blind.let_go(2s)
+  expect update.sends([]) and update.shows(0, :idle)
+}
+
+test "after letting go, a blind's catch-up time still counts from the drag" {
+  var blind = blind_at_0()
+  _ = blind.mark_offline("blind", 500ms)
+  _ = blind.drag(80, 1s)
+  expect blind.let_go(21s).sends([80])
+  var sooner = copy blind
+  expect blind.report("blind", 0, 31s).sends([])
+  expect sooner.report("blind", 0, 30_999ms).sends([80])
+}
