@@ -28,6 +28,14 @@ assert.deepEqual(room.members().map((member) => member.isOffline), [true, true, 
 assert.deepEqual(room.report("lamp", 100, 9000).commands, [{ device: "lamp", value: 20 }]);
 assert.deepEqual(room.report("heater", 100, 9000).commands, []);
 
+// A blind is sent nothing during a two-second drag, and one command at its end.
+const blind = slider(0, 100, [{ id: "blind", followsDrags: false }]);
+for (let value = 0; value <= 100; value++) {
+  const { commands, status, wakeAt } = blind.drag(value, value * 20);
+  assert.deepEqual([commands, status, wakeAt], [[], "pending", null]);
+}
+assert.deepEqual(blind.release(100, 2000).commands, [{ device: "blind", value: 100 }]);
+
 // A browser's clock has fractions of a millisecond.
 assert.equal(onOff([{ id: "plug" }]).toggle(12.3456789).value, 1);
 

@@ -39,6 +39,7 @@ type Lamp {
   // Whether it has failed with no answer, and no report has arrived since.
   is_silent: Bool = false,
   has_power: Bool = true,
+  follows_drags: Bool = true,
 }
 
 fn random_lamp(id: Str, loss_percent: Int, edit rng: Rng) -> Lamp {
@@ -58,7 +59,12 @@ fn random_lamp(id: Str, loss_percent: Int, edit rng: Rng) -> Lamp {
 }
 
 fn Lamp.device(self) -> Device {
-  Device { id: @id, tolerance: @step / 2, reports_out_of_order: @announces_target }
+  Device {
+    id: @id,
+    tolerance: @step / 2,
+    reports_out_of_order: @announces_target,
+    follows_drags: @follows_drags,
+  }
 }
 
 fn Lamp.rounded(self, value: Int) -> Int { (value + @step / 2) / @step * @step }
@@ -101,6 +107,8 @@ type Room {
   now: Duration = 0s,
   latest: Update,
   chosen: Int = 0,
+  // The last value that the user let go at.
+  released: Int? = none,
   // Whether the control has ever left the user's value, or shown a failure.
   was_disturbed: Bool = false,
   has_failed: Bool = false,
@@ -110,12 +118,13 @@ type Room {
   overrides: List<Duration> = [],
 }
 
-fn Room.new(seed: Int, loss_percent: Int, max_lamps: Int = 3) -> Room {
+fn Room.new(seed: Int, loss_percent: Int, max_lamps: Int = 3, has_blind: Bool = false) -> Room {
   var rng = random.new(seed), lamps = List<Lamp>()
   for number in 0..=rng.below(max_lamps) {
     lamps.push(random_lamp("lamp {number}", loss_percent, edit rng))
   }
 
+  lamps[0].follows_drags = not has_blind
   var control = steady.slider(0, 100, lamps.map(lamp => lamp.device()))
   for lamp in lamps { _ = control.report(lamp.id, lamp.level, 0s) }
   latest = control.tick(0s)
@@ -130,6 +139,7 @@ fn Room.apply(edit self, update: Update) {
   for command in update.commands {
     for edit lamp in @lamps {
       if lamp.id != command.device { continue }
+      expect lamp.follows_drags or command.value == @released
       lamp.commands.send(command.value, @now, edit @rng)
       lamp.has_answered = false
     }
@@ -165,6 +175,7 @@ fn Room.wait(edit self, time: Duration) {
 
 fn Room.click(edit self, value: Int) {
   @chosen = value
+  @released = value
   @apply(@control.release(value, @now))
 }
 
@@ -202,6 +213,14 @@ test "working lamps never move the control or fail it, and a later outside chang
   elsewhere = (room.chosen + 50) % 100
   for lamp in room.lamps { _ = room.control.report(lamp.id, elsewhere, room.now) }
   expect room.control.value() == elsewhere
+}
+
+test "a working blind is only sent released values, and never moves the control or fails it" {
+  set_time_limit(120s)
+  var room = Room(each(0..1000), loss_percent: 0, has_blind: true)
+  room.play()
+  expect not room.was_disturbed
+  expect room.control.status() == :confirmed and room.lamps.all(lamp => lamp.is_at(room.chosen))
 }
 
 // This rare run once showed a failure.

@@ -67,6 +67,8 @@ type Onlooker {
   wake_at: Duration? = none,
   chosen: Int = -1,
   chosen_at: Duration = 0s,
+  // Whether a drag has moved the control since it was last let go.
+  is_dragging: Bool = false,
 }
 
 fn Onlooker.choose(edit self, value: Int) {
@@ -85,7 +87,11 @@ fn Onlooker.act(edit self, step: Step) -> Update {
   match step {
     :press => @control.press(@now)
     :drag(value) => {
-      if not @control.is_held() or @control.value() != value { @choose(value) }
+      if not @control.is_held() or @control.value() != value {
+        @choose(value)
+        @is_dragging = true
+      }
+
       @control.drag(value, @now)
     }
     :release(value) => {
@@ -128,6 +134,7 @@ fn Onlooker.watch(edit self, step: Step) {
   status = @control.status()
   was_held = @control.is_held()
   update = @act(step)
+  if step is :release(_) | :toggle | :let_go { @is_dragging = false }
   expect @control.is_held() == match step {
     :press | :drag(_) => true
     :release(_) | :toggle | :let_go => false
@@ -151,9 +158,11 @@ fn Onlooker.watch(edit self, step: Step) {
   @wake_at = update.wake_at
   expect update.offline_count == @records.count(record => record.is_offline)
 
+  var needs_wake = false
   for index, edit record in @records {
+    waits_for_release = @is_dragging and not record.device.follows_drags
     for command in update.commands.filter(command => command.device == record.device.id) {
-      expect command.value == @chosen and record.is_owed
+      expect command.value == @chosen and record.is_owed and not waits_for_release
       if record.sent_at is some(sent_at) { expect @now - sent_at >= record.device.spacing }
       record.sent_at = @now
       record.is_owed = false
@@ -176,9 +185,14 @@ fn Onlooker.watch(edit self, step: Step) {
     if update.status is :partial { expect record.is_near(@chosen) or record.is_offline }
     if record.is_owed {
       expect member.status == :pending
-      expect record.sent_at is some(sent_at) and @now - sent_at < record.device.spacing
+      expect waits_for_release
+        or (record.sent_at is some(sent_at) and @now - sent_at < record.device.spacing)
     }
+
+    if member.status is :pending and not waits_for_release { needs_wake = true }
   }
+
+  expect (update.wake_at is not none) == needs_wake
 }
 
 const pair: List<Device> = [
@@ -193,6 +207,7 @@ test "the rules hold whatever happens" (
   first: Which,
 ) {
   var devices = pair
+  for edit device in devices { device.follows_drags = each(true, false) }
   devices.swap(0, first)
   if not is_group { devices.truncate(1) }
   var onlooker = Onlooker {
@@ -344,5 +359,25 @@ test "a group with one device offline shows what the other would alone, but is n
     expect update.value == expected.value and not update.is_mixed
     expect update.status == if expected.status is :confirmed { :partial } else { expected.status }
     expect update.commands.filter(command => command.device != pair[gone].id) == expected.commands
+  }
+}
+
+test "a device is treated the same whether or not its neighbor follows drags" (
+  steps: List<Step>,
+  which: Which,
+) {
+  var devices = pair
+  devices[1 - which].follows_drags = false
+  var plain = steady.slider(0, 6, pair), mixed = steady.slider(0, 6, devices)
+  var now = 0s
+
+  // A press and a toggle go by what's drawn, in which the neighbor has a share.
+  for step in steps.filter(step => step is not :press | :toggle) {
+    if step is :wait(tenths) { now += 100ms * tenths }
+    expected = take_step(edit plain, step, now)
+    update = take_step(edit mixed, step, now)
+    expect update.commands.filter(command => command.device == pair[which].id)
+      == expected.commands.filter(command => command.device == pair[which].id)
+    expect mixed.members()[which] == plain.members()[which]
   }
 }
