@@ -53,6 +53,7 @@ pub type Link {
   claim if @sent is some(request) and request.stage is :failed { @contact is not :unheard }
 
   claim if @is_offline { @contact is :silent }
+  claim if @is_held_back { @queued is not none and not @device.follows_drags }
 
 pub fn Link.new(take device: Device) -> Link { Link { device, trail: Trail() } }
 
@@ -82,7 +83,10 @@ pub fn Link.shown(self) -> Value? {
 
 // When the passing of time will next change something.
 pub fn Link.wake_at(self) -> Duration? {
-  claim if @sent is not none { (result is not none) == (@status() is :pending) }
+  claim if @sent is not none {
+    (result is not none) == (@status() is :pending and not @is_held_back)
+  }
+
   claim if @queued is not none and result is some(time) { @is_ready(time) }
 
   if @is_held_back { return none }
@@ -103,7 +107,8 @@ pub fn Link.let_go(edit self) { @is_held_back = false }
 
 // Returns the queued value if its turn has come. The caller has to send it.
 pub fn Link.send_due(edit self, now: Duration) -> Value? {
-  claim result == if (old self).is_ready(now) { old @queued } else { none }
+  claim result
+    == if (old self).is_ready(now) and not old @is_held_back { old @queued } else { none }
 
   value = try @queued
   if @is_held_back { return none }

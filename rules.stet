@@ -2,8 +2,15 @@
 
 part of steady
 
-// What a call tells the control, apart from the time and whether it's held.
-spec type Input = nothing | choice(Value) | report(Text, Value) | offline(Text) | dismissal
+// What a call tells the control, apart from the time and a press. A toggle counts as a release.
+spec type Input =
+  | nothing
+  | drag(Value)
+  | release(Value)
+  | let_go
+  | report(Text, Value)
+  | offline(Text)
+  | dismissal
 
 // What's true of every call that returns an Update, so a new one has to claim this too.
 spec fn keeps_the_rules(
@@ -30,7 +37,7 @@ spec fn keeps_the_rules(
 }
 
 spec fn choice_in(input: Input) -> Value? {
-  if input is :choice(value) { value } else { none }
+  if input is :drag(value) | :release(value) { value } else { none }
 }
 
 spec fn report_in(input: Input, link: Link) -> Value? {
@@ -58,13 +65,27 @@ spec fn owed_to(link: Link, input: Input, now: Duration) -> Value? {
   if is_caught_up(link, input, now) { link.sent?.value } else { choice_in(input) else link.queued }
 }
 
+// Whether the device's value has to wait for the user to let go, once the call has been taken in.
+spec fn waits_for_release(link: Link, input: Input) -> Bool {
+  match input {
+    :drag(_) => not link.device.follows_drags
+    :release(_) | :let_go => false
+    else => link.is_held_back
+  }
+}
+
+// Whether a value that's waiting for this device goes out in this call.
+spec fn has_its_turn(link: Link, input: Input, now: Duration) -> Bool {
+  link.is_ready(now) and not waits_for_release(link, input)
+}
+
 spec fn latest_time(control: Control, now: Duration) -> Duration {
   if control.clock is some(last) and last > now { last } else { now }
 }
 
 // A drag chooses its value, unless the control is already held there.
 spec fn drag_to(control: Control, value: Value) -> Input {
-  if control.is_held() and control.value() == value { :nothing } else { :choice(value) }
+  if control.is_held() and control.value() == value { :nothing } else { :drag(value) }
 }
 
 spec fn keeps_its_setup(before: Control, after: Control) -> Bool {
@@ -125,8 +146,8 @@ spec fn loses_nothing(before: [Link], after: [Link], commands: [Command]) -> Boo
   }
 }
 
-// The newest value is sent as soon as its device is ready, which starts the spacing again. Nothing
-// else is sent.
+// The newest value is sent as soon as its device is ready and isn't waiting for a release, which
+// starts the spacing again. Nothing else is sent.
 spec fn sends_just_what_is_due(
   before: [Link],
   after: [Link],
@@ -140,7 +161,7 @@ spec fn sends_just_what_is_due(
       any link in before {
         link.device.id == command.device
           and owed_to(link, input, now) == command.value
-          and link.is_ready(now)
+          and has_its_turn(link, input, now)
       }
     }
 }
@@ -153,7 +174,7 @@ spec fn takes_its_turn(
   now: Duration,
 ) -> Bool {
   newest = owed_to(before, input, now)
-  if newest is some(value) and before.is_ready(now) {
+  if newest is some(value) and has_its_turn(before, input, now) {
     has_command(commands, before, value) and after.queued is none and after.last_sent_at() == now
   } else {
     after.queued == newest and after.last_sent_at() == before.last_sent_at()
@@ -176,13 +197,14 @@ spec fn has_one_for_each_device(commands: [Command]) -> Bool {
 spec fn follows_its_request(before: Link, after: Link, input: Input, now: Duration) -> Bool {
   heard = report_in(input, before)
   newest = owed_to(before, input, now)
+  is_sent = newest is not none and has_its_turn(before, input, now)
   after.reported == (heard else before.reported)
-    and after.contact
-      == contact_after(before, input, is_sent: newest is not none and before.is_ready(now), now)
+    and after.contact == contact_after(before, input, is_sent, now)
+    and after.is_held_back == waits_for_release(before, input)
     and after.is_offline == (goes_offline(input, before) or (before.is_offline and heard is none))
     and remembers_the_choice(before, after, input, now)
     and if newest is some(value) {
-      after.shown() == value and (not before.is_ready(now) or has_just_sent(after, value, now))
+      after.shown() == value and (not is_sent or has_just_sent(after, value, now))
     } else if before.sent is some(request) {
       keeps_its_deadline(request, after, heard, now)
         and has_the_right_status(before, request, after, input, now)
@@ -197,7 +219,7 @@ spec fn follows_its_request(before: Link, after: Link, input: Input, now: Durati
 
 // Only a choice starts the catch-up time, or allows another catch-up.
 spec fn remembers_the_choice(before: Link, after: Link, input: Input, now: Duration) -> Bool {
-  if input is :choice(_) {
+  if choice_in(input) is not none {
     after.chosen_at == now and not after.was_caught_up
   } else {
     after.chosen_at == before.chosen_at
@@ -285,14 +307,16 @@ spec fn has_the_right_status(
 spec fn wakes_in_time(all: [Link], wake_at: Duration?, now: Duration) -> Bool {
   if wake_at is some(wake) {
     (every link in all {
-      link.status() is not :pending or (due_at(link) is some(due) and wake <= due)
+      not needs_a_wake(link) or (due_at(link) is some(due) and wake <= due)
     })
-      and (any link in all { link.status() is :pending and due_at(link) == wake })
+      and (any link in all { needs_a_wake(link) and due_at(link) == wake })
       and (now < wake or is_end_of_time(now))
   } else {
-    every link in all { link.status() is not :pending }
+    every link in all { not needs_a_wake(link) }
   }
 }
+
+spec fn needs_a_wake(link: Link) -> Bool { link.status() is :pending and not link.is_held_back }
 
 spec fn due_at(link: Link) -> Duration? {
   request = try link.sent
@@ -311,6 +335,7 @@ spec fn is_dismissed(before: Link, after: Link) -> Bool {
     and after.chosen_at == before.chosen_at
     and after.was_caught_up == before.was_caught_up
     and after.queued == before.queued
+    and after.is_held_back == before.is_held_back
     and if before.sent is some(request) and request.stage is :failed {
       after.sent == Request { ..request, stage: :closed }
     } else {
@@ -318,8 +343,27 @@ spec fn is_dismissed(before: Link, after: Link) -> Bool {
     }
 }
 
+// Letting go frees a value that was held back, and touches nothing else.
+spec fn is_let_go(before: Link, after: Link) -> Bool {
+  after.device == before.device
+    and after.reported == before.reported
+    and after.contact == before.contact
+    and after.is_offline == before.is_offline
+    and after.chosen_at == before.chosen_at
+    and after.was_caught_up == before.was_caught_up
+    and after.queued == before.queued
+    and not after.is_held_back
+    and after.sent == before.sent
+}
+
 // A request replaces the queued value and starts the catch-up time, and touches nothing else.
-spec fn is_requested(before: Link, after: Link, value: Value, now: Duration) -> Bool {
+spec fn is_requested(
+  before: Link,
+  after: Link,
+  value: Value,
+  now: Duration,
+  is_drag: Bool,
+) -> Bool {
   after.device == before.device
     and after.reported == before.reported
     and after.contact == before.contact
@@ -327,6 +371,7 @@ spec fn is_requested(before: Link, after: Link, value: Value, now: Duration) -> 
     and after.chosen_at == now
     and not after.was_caught_up
     and after.queued == value
+    and after.is_held_back == (is_drag and not before.device.follows_drags)
     and after.sent == before.sent
 }
 

@@ -197,10 +197,11 @@ fn make_call(edit control: Control, call: Call, now: Duration) -> Update fails I
 
 spec fn input_of(control: Control, call: Call) -> Input {
   match call {
-    :press | :let_go | :tick => :nothing
+    :press | :tick => :nothing
+    :let_go => :let_go
     :drag(value) => drag_to(control, Value.of(value) else 0)
-    :release(value) => :choice(Value.of(value) else 0)
-    :toggle => :choice(other_end(control))
+    :release(value) => :release(Value.of(value) else 0)
+    :toggle => :release(other_end(control))
     :report(device, value) => :report(device, nearest_in_range(control, value))
     :mark_offline(device) => :offline(device)
     :dismiss => :dismissal
@@ -227,7 +228,7 @@ fn is_seen_through(edit control: Control, which: Size, value: Int, now: Duration
     invariant control.links[which].reported == member.reported
     invariant not was_silent or control.links[which].contact is :silent
     invariant control.clock is some(time) and wakes_in_time(control.links, update.wake_at, time)
-    invariant update.status == control.status()
+    invariant update.status == control.status() and not control.is_held()
     invariant is_underway(control.links[which], value, was_sent)
 
     wake_at = update.wake_at else break

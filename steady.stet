@@ -95,6 +95,7 @@ pub type Control {
   claim every link in @links { link.device.timeout > 0s }
   claim @low < @high and every link in @links { stays_in_range(link, @low, @high) }
   claim if @grip is :held(value) { is_in_range(value, @low, @high) }
+  claim @grip is :held(_) or every link in @links { not link.is_held_back }
   claim every pub method { keeps_its_setup(old self, self) }
 
   // Only a gesture takes hold of the control, moves it in the hand or lets it go.
@@ -165,7 +166,7 @@ export fn Control.release(edit self, value: Int, now: Duration) -> Update fails 
   claim fails == not (@low <= value <= @high)
   claim if fails { identical(self, old self) }
   claim if succeeds {
-    keeps_the_rules(old self, self, :choice(value), now, result) and not @is_held()
+    keeps_the_rules(old self, self, :release(value), now, result) and not @is_held()
   }
 
   claim if succeeds {
@@ -177,7 +178,7 @@ export fn Control.release(edit self, value: Int, now: Duration) -> Update fails 
 
 // Releases the control at its low end if it's above that, and otherwise at its high end.
 export fn Control.toggle(edit self, now: Duration) -> Update {
-  claim keeps_the_rules(old self, self, :choice(other_end(old self)), now, result)
+  claim keeps_the_rules(old self, self, :release(other_end(old self)), now, result)
     and not @is_held()
   claim every link in @links {
     is_sent_or_queued(other_end(old self), link, result.commands)
@@ -190,10 +191,11 @@ export fn Control.toggle(edit self, now: Duration) -> Update {
 // Ends a hold without choosing a value, as when the pointer is lost. What was dragged to stands,
 // and now goes to the devices that don't follow drags.
 export fn Control.let_go(edit self, now: Duration) -> Update {
-  claim keeps_the_rules(old self, self, :nothing, now, result) and not @is_held()
+  claim keeps_the_rules(old self, self, :let_go, now, result) and not @is_held()
   claim loses_nothing(old @links, @links, result.commands)
 
   for edit link in @links { link.let_go() }
+  prove every i, before in old @links { is_let_go(before, @links[i]) }
   @grip = :free
   @tick(now)
 }
@@ -334,7 +336,7 @@ export fn Control.is_held(self) -> Bool { @grip is :held(_) }
 fn Control.release_at(edit self, value: Value, now: Duration) -> Update {
   proved require @low <= value <= @high
 
-  claim keeps_the_rules(old self, self, :choice(value), now, result) and not @is_held()
+  claim keeps_the_rules(old self, self, :release(value), now, result) and not @is_held()
   claim every link in @links { is_sent_or_queued(value, link, result.commands) }
 
   // This is sent even if a drag has just sent the same value, since that may have been lost.
@@ -347,10 +349,11 @@ fn Control.release_at(edit self, value: Value, now: Duration) -> Update {
 
 fn Control.request(edit self, value: Value, now: Duration, is_drag: Bool) {
   proved require @low <= value <= @high
+  proved require not is_drag or @is_held()
 
   claim identical(self, Control { ..old self, links: @links }) and @links.size == (old @links).size
   claim every i, before in old @links {
-    is_requested(before, @links[i], value, latest_time(old self, now))
+    is_requested(before, @links[i], value, latest_time(old self, now), is_drag)
   }
 
   time = @time_at(now)
