@@ -112,6 +112,59 @@ spec fn commands_so_far(link: Link) -> Int {
   (if link.was_caught_up { 2 } else { 1 }) - (if link.queued is none { 0 } else { 1 })
 }
 
+// However long the session, a device that doesn't follow drags is only sent the last value that the
+// user let go at. From a drag's first move to its end, it's sent nothing and is pending.
+fn is_never_sent_a_passing_value(
+  low: Value,
+  high: Value,
+  members: [Device],
+  blend: Blend,
+  which: Size,
+  calls: [(Call, Duration)],
+) -> Bool {
+  claim result
+
+  device = members.get(which) else return true
+  if device.follows_drags { return true }
+  var control = slider(low, high, members, blend) catch _ { return true }
+  var is_dragging = false, let_go_at: Value? = none
+  for (call, now) in calls {
+    invariant which < control.links.size and control.links[which].device == device
+    invariant control.links[which].is_held_back == is_dragging
+    invariant if is_dragging {
+      control.links[which].queued == control.value()
+    } else {
+      (control.links[which].queued else control.links[which].sent?.value) == let_go_at
+    }
+
+    held_at = if control.is_held() { control.value() } else { none }
+    update = make_call(edit control, call, now) catch _ { continue }
+    if call is :drag(_) and update.value != held_at { is_dragging = true }
+    if call is :release(_) | :toggle { let_go_at = update.value }
+    if call is :let_go and is_dragging { let_go_at = held_at }
+    if call is :release(_) | :toggle | :let_go { is_dragging = false }
+
+    if update.commands.first_where(command => command.device == device.id) is some(command) {
+      if is_dragging or command.value != let_go_at { return false }
+    }
+
+    if is_dragging and control.members()[which].status is not :pending { return false }
+  }
+
+  true
+}
+
+// After any call, a device is only left pending with no wake if it doesn't follow drags, and the
+// control is still held. So no way of ending a hold strands a value.
+fn never_strands_a_device(edit control: Control, which: Size, call: Call, now: Duration) -> Bool {
+  claim result
+
+  device = (control.links.get(which) else return true).device
+  update = make_call(edit control, call, now) catch _ { return true }
+  is_stranded = control.members()[which].status is :pending and update.wake_at is none
+  not is_stranded or (control.is_held() and not device.follows_drags)
+}
+
 // After any call, a control isn't confirmed while a device is offline, or partial while none is.
 // While a device is online, the control only fails if one that's online has.
 fn is_fair_to_offline_devices(edit control: Control, call: Call, now: Duration) -> Bool {
@@ -181,6 +234,12 @@ fn make_call(edit control: Control, call: Call, now: Duration) -> Update fails I
   } else {
     identical(control, old control)
   }
+
+  claim if control.is_held() and (old control).is_held() and call is not :drag(_) {
+    control.value() == (old control).value()
+  }
+
+  claim if succeeds and call is :drag(value) { control.value() == value }
 
   match call {
     :press => control.press(now)
