@@ -40,7 +40,7 @@ For JavaScript, build with `stet build steady.stet --lib js -o dist/js`. Names a
 | `press(now)`, `drag(value, now)` | The user holds the control, or moves it. |
 | `release(value, now)` | They let go. Use it alone for a click, a key or a preset. |
 | `toggle(now)` | They tap a switch. |
-| `let_go(now)` | The hold ends with no new value, as when the pointer is lost. A hold never ends by itself. |
+| `let_go(now)` | The hold ends with no new value, as when the pointer is lost. What was dragged to stands. A hold never ends by itself. |
 | `report(device, value, now)` | A device says what its value is. |
 | `mark_offline(device, now)` | The hub says that a device is gone. |
 | `tick(now)` | The timer fires. |
@@ -56,6 +56,7 @@ A value outside the range, or an unknown device, is refused and changes nothing.
 | `tolerance` | 0 | How far it may round. For steps of 10, that's 5 if it takes the nearest, and 9 if it rounds up or down. |
 | `reports_out_of_order` | false | Whether a fade's steps can follow the report of its end, as when a lamp announces its target first. |
 | `catch_up` | 30 s | How soon after a choice it has to come back online, to be sent that value again. **Use 0, which means never, where a late command is unsafe,** as for a door or a heater. |
+| `follows_drags` | true | Whether it's sent values during a drag, as suits a lamp that you watch as it dims. Use false for a blind, whose motor would start and stop with each one, or a thermostat, which takes each as a real setting. See [below](#devices-that-dont-follow-drags). |
 
 With several devices, each request goes to all of them, each at its own pace. When they differ, `is_mixed` is true and the value is their `:average` (a slider's default), `:highest` (a switch's) or `:lowest`.
 
@@ -64,7 +65,7 @@ A toggle goes by what's drawn, failed devices included. So until you mark it off
 | Status | Meaning, among the devices that [count](#offline-devices) |
 |-|-|
 | `failed` | Some device didn't reach the value in time, or stayed silent, so its last report is used. This lasts until a new request, a catch-up, a late confirmation or `dismiss_failure`, or until that device stops counting. |
-| `pending` | None has failed, and some device has yet to answer. |
+| `pending` | None has failed, and some device has yet to answer, or to be sent its value. |
 | `confirmed` | Every device's last report agrees with the request, none is silent, and none is offline. |
 | `partial` | It would be `confirmed`, but some device is offline. One member's own status is never this. |
 | `idle` | There's no request to speak of, or a device has been changed by somebody or gone offline since. |
@@ -73,12 +74,17 @@ Many devices only report changes, so a request for the value that a device alrea
 - A dead device can confirm the value that it last reported, until a request to it has failed or you mark it offline.
 - A silent device that works, but has no change to report, fails.
 
+## Devices that don't follow drags
+With `follows_drags: false`, a drag sends the device nothing. It gets one command when the hold ends: the value of a `release` or a `toggle`, or at `let_go` the value that was last dragged to. That command waits for its spacing, and is confirmed, fails or is caught up like any other. The rest of its group follows the drag as usual.
+
+Until then the dragged value is **held back**, and replaces any value that was waiting. The device is `pending` and counts as that value, however long the drag, and its reports are still recorded. It adds nothing to `wake_at`, so **a held control can be `pending` with no wake time.** A press holds nothing back, and nor does a drag to the value that's already held.
+
 ## Offline devices
 Devices start online. After `mark_offline`, one is offline and silent until its next accepted report, so **ask a device for its value when the hub says that it's back.** Each Update has an `offline_count`.
 
 Going offline makes a confirmed request `idle`, and leaves a pending or failed one as it is. Hubs can be wrong, so the device is still sent every request.
 
-While any device is online, only the online ones **count** for the value, `is_mixed`, a toggle and the status. If every device is offline, they all count. `wake_at` always covers every device, so a control that isn't `pending` may still need its timer.
+While any device is online, only the online ones **count** for the value, `is_mixed`, a toggle and the status. If every device is offline, they all count. `wake_at` covers offline devices too, so a control that isn't `pending` may still need its timer.
 
 When a report brings a device back, it's **caught up** if all of these are so:
 - Its request is pending or failed, and no value is waiting to be sent to it.
@@ -92,7 +98,8 @@ The newest value then goes to that device alone, once its spacing allows, unless
 These are proved of every call, in any state and for a group of any size. [rules.stet](rules.stet) has the exact terms.
 - **Holding.** No report, tick, `mark_offline` or `dismiss_failure` moves a held control, or ends the hold. `release`, `toggle` and `let_go` do end it.
 - **Choosing.** A drag or a release draws its value, and a toggle draws the other end of the range. That value is sent or queued for every device, unless it's a drag to where the control is already held. Only a newer choice replaces a queued value.
-- **Sending.** A call sends the newest value to each device that's waiting for it and has had its spacing. It sends that once, and nothing else. Only a choice or a catch-up makes a device wait for a value.
+- **Sending.** A call sends the newest value to each device that's waiting for it and has had its spacing, unless it's held back. It sends that once, and nothing else. Only a choice or a catch-up makes a device wait for a value.
+- **Holding back.** A value is held back just from a drag that chooses it until the next `release`, `toggle` or `let_go`, and only from a device that doesn't follow drags. That device is pending meanwhile, and counts as the dragged value.
 - **Deadlines.** Each command gets a deadline one timeout later. Only that device's reports can move it, each to one timeout after the report. A request doesn't fail before its deadline, or stay pending after it.
 - **Failing.** If the deadline comes with the device elsewhere or silent, the device is marked as failed, and so is the control if the device counts. The device stays failed until a new request, a catch-up, a report that agrees, or `dismiss_failure`, which clears every failed device. An idle device stays idle until a new request.
 - **Confirming.** A device is only confirmed while its last report is within its tolerance of the request, and only failed while it isn't or the device is silent. That report may be from before the request.
@@ -101,12 +108,14 @@ These are proved of every call, in any state and for a group of any size. [rules
 - **Catching up.** A device is caught up just when the four conditions above hold. It then counts as the requested value, and its command is spaced and timed like any other.
 - **Drawing.** Unless the control is held, an Update's `value` is the blend of the values of the devices that count. A failed or idle device counts as its last report, and a confirmed one is within its tolerance of that. The `status` sums up theirs as in the table above. Held or not, `is_mixed` is true just when two of them have different values.
 - **Range.** No Update draws a value outside the range. A report within its device's tolerance of the range is accepted, and recorded as the nearest value inside it.
-- **Waking.** `wake_at` is the first time at which a queued value or a deadline is due, and is none just when no device is pending. It's always in the future, short of the end of a Duration's range.
+- **Waking.** `wake_at` is the first time at which a queued value or a deadline is due, and is none just when no device is pending. Both leave out a device whose value is held back. It's always in the future, short of the end of a Duration's range.
 - **Input.** Valid settings and calls are accepted. Others are refused, and change nothing. A time that goes backward counts as the latest one for spacing and deadlines. No call panics.
 
 These rules are also proved, mostly of whole sessions, in [sessions.stet](sessions.stet).
 - Whatever calls are made, a device is only sent the user's newest value, and never sooner than its spacing allows.
 - A device is sent each choice at most once, or twice if it has come back from being offline within its catch-up time of that choice. With a catch-up time of 0, or if it never goes offline, it's never twice.
+- A device that doesn't follow drags is only sent the last value that the user let go at, and nothing from a drag's first move to its end.
+- A device is only pending with no `wake_at` if it doesn't follow drags and the control is still held.
 - The control is never `confirmed` while a device is offline, or `partial` while none is. While a device is online, the control only fails if an online one has, and if it isn't held, the offline ones' last reports and requests make no difference to its value or status.
 - Once a device has gone offline, or failed with no report since its command, neither it nor the control is confirmed until it reports.
 - If a device answers a release within its tolerance, even past an end of the range, that report is accepted and agrees with the request, and the device is pending or confirmed.
