@@ -95,30 +95,32 @@ When a report brings a device back, it's **caught up** if all of these are so:
 The newest value then goes to that device alone, once its spacing allows, unless a newer choice replaces it. The device is pending from that report on, and the command gets a full timeout. Otherwise the report is judged like any other, and the device counts again, failure and all. So `dismiss_failure` calls off a failed device's catch-up, and a lamp that obeyed, lost power and came back at full is left there. Nothing else is ever retried.
 
 ## What's proved
-These are proved of every call, in any state and for a group of any size. [rules.stet](rules.stet) has the exact terms.
+These are proved of every call, in any state and for a group of any size. [rules.stet](rules.stet) has the exact terms. A **choice** is a release, a toggle, or a drag to anywhere but where the control is already held. So a drag to 40 and a release at 40 are two choices, and may be two commands. A value is **queued** while it waits to be sent.
 - **Holding.** No report, tick, `mark_offline` or `dismiss_failure` moves a held control, or ends the hold. `release`, `toggle` and `let_go` do end it.
-- **Choosing.** A drag or a release draws its value, and a toggle draws the other end of the range. That value is sent or queued for every device, unless it's a drag to where the control is already held. Only a newer choice replaces a queued value.
-- **Sending.** A call sends the newest value to each device that's waiting for it and has had its spacing, unless it's held back. It sends that once, and nothing else. Only a choice or a catch-up makes a device wait for a value.
-- **Holding back.** A value is held back just from a drag that chooses it until the next `release`, `toggle` or `let_go`, and only from a device that doesn't follow drags. That device is pending meanwhile, and counts as the dragged value.
+- **Choosing.** A drag or a release draws its value, and a toggle draws the other end of the range. Each choice is sent or queued for every device. Only a newer choice replaces a queued value.
+- **Sending.** A call sends each queued value whose device has had its spacing, unless it's held back. It sends that once, and nothing else. Only a choice or a catch-up queues a value, and a device is pending while it has one.
+- **Holding back.** A value that a drag chooses is held back from each device that doesn't follow drags, until the next `release`, `toggle` or `let_go`. The device counts as that value meanwhile. Nothing else is ever held back.
 - **Deadlines.** Each command gets a deadline one timeout later. Only that device's reports can move it, each to one timeout after the report. A request doesn't fail before its deadline, or stay pending after it.
 - **Failing.** If the deadline comes with the device elsewhere or silent, the device is marked as failed, and so is the control if the device counts. The device stays failed until a new request, a catch-up, a report that agrees, or `dismiss_failure`, which clears every failed device. An idle device stays idle until a new request.
 - **Confirming.** A device is only confirmed while its last report is within its tolerance of the request, and only failed while it isn't or the device is silent. That report may be from before the request.
-- **Silence.** A device goes silent just when it goes offline or a request fails with no report since its command, and only its own accepted report ends that. A silent device is never confirmed.
+- **Silence.** A device goes silent just when it goes offline, or a deadline comes with the device elsewhere and no report since its command. Only its own accepted report ends that. A silent device is never confirmed.
 - **Offline.** A device is offline just from `mark_offline` until its next accepted report, and `offline_count` and `members` say so. Going offline lets time pass, and then makes a confirmed device idle and leaves any other status alone.
 - **Catching up.** A device is caught up just when the four conditions above hold. It then counts as the requested value, and its command is spaced and timed like any other.
 - **Drawing.** Unless the control is held, an Update's `value` is the blend of the values of the devices that count. A failed or idle device counts as its last report, and a confirmed one is within its tolerance of that. The `status` sums up theirs as in the table above. Held or not, `is_mixed` is true just when two of them have different values.
 - **Range.** No Update draws a value outside the range. A report within its device's tolerance of the range is accepted, and recorded as the nearest value inside it.
-- **Waking.** `wake_at` is the first time at which a queued value or a deadline is due, and is none just when no device is pending. Both leave out a device whose value is held back. It's always in the future, short of the end of a Duration's range.
+- **Waking.** `wake_at` is the first time at which a pending device is due to be sent its queued value or, if it has none, to reach its deadline. A device whose value is held back is left out, and if that leaves none, there's no `wake_at`. It's always in the future, for the 36,000 years that a Duration can count.
 - **Input.** Valid settings and calls are accepted. Others are refused, and change nothing. A time that goes backward counts as the latest one for spacing and deadlines. No call panics.
+
+**Deadlines**, **Failing** and **Silence** share a gap. While a newer value is queued for a device, as it is throughout a blind's drag, the device stays pending even past its last command's deadline. That deadline should stay where it is, and still make a device that hasn't answered silent, but that's only tested.
 
 These rules are also proved, mostly of whole sessions, in [sessions.stet](sessions.stet).
 - Whatever calls are made, a device is only sent the user's newest value, and never sooner than its spacing allows.
-- A device is sent each choice at most once, or twice if it has come back from being offline within its catch-up time of that choice. With a catch-up time of 0, or if it never goes offline, it's never twice.
-- A device that doesn't follow drags is only sent the last value that the user let go at, and nothing from a drag's first move to its end.
+- A device is sent each choice at most once, or twice if it came back online within its catch-up time. With a catch-up time of 0, or if it never goes offline, it's never twice.
+- A device that doesn't follow drags is only sent the last value that the user let go at, and nothing from a drag's first move to its end. Letting go includes `let_go`, so a lost pointer sends the value that the drag had reached.
 - A device is only pending with no `wake_at` if it doesn't follow drags and the control is still held.
 - The control is never `confirmed` while a device is offline, or `partial` while none is. While a device is online, the control only fails if an online one has, and if it isn't held, the offline ones' last reports and requests make no difference to its value or status.
 - Once a device has gone offline, or failed with no report since its command, neither it nor the control is confirmed until it reports.
-- If a device answers a release within its tolerance, even past an end of the range, that report is accepted and agrees with the request, and the device is pending or confirmed.
+- If the next call after a release is a report within its device's tolerance of that value, even past an end of the range, it's accepted and agrees with the request. The device is then pending or confirmed.
 - After a release, a caller who only ticks at each `wake_at` sends the value to every device, and nothing is pending after at most two ticks for each device. If no report comes, and a device is elsewhere or was already silent, that device has then failed, and so has the control if the device counts.
 
 The proofs stop at the Update, so sending its commands and setting the timer are up to you. No rule relies on a check at run time.
