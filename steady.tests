@@ -859,3 +859,55 @@ test "after letting go, a blind's catch-up time still counts from the drag" {
   expect blind.report("blind", 0, 31s).sends([])
   expect sooner.report("blind", 0, 30_999ms).sends([80])
 }
+
+// A plug that last reported off, and has been sent "on" at 1 s.
+fn plug_sent_on() -> Control {
+  var plug = on_off([Device { id: "plug" }])
+  _ = plug.report("plug", 0, 0s)
+  expect plug.toggle(1s).sends([1])
+  plug
+}
+
+test "a plug that answers neither on nor off isn't confirmed as off" {
+  var plug = plug_sent_on()
+  expect plug.toggle(2s).sends([0])
+  var answering = copy plug
+  expect plug.tick(5s).shows(0, :failed)
+  expect plug.report("plug", 0, 6s).shows(0, :confirmed)
+
+  _ = answering.report("plug", 0, 2300ms)
+  expect answering.tick(5s).shows(0, :confirmed)
+}
+
+test "a report stays out of date however often its value is asked for" {
+  var plug = plug_sent_on()
+  for now in [2s, 4900ms, 7800ms] {
+    update = plug.release(0, now)
+    expect update.sends([0]) and update.shows(0, :pending)
+  }
+
+  expect plug.tick(10_800ms).shows(0, :failed)
+}
+
+test "a value that was never sent puts no report out of date" {
+  var blind = slider(0, 100, [Device { id: "blind", follows_drags: false }])
+  _ = blind.report("blind", 50, 0s)
+  _ = blind.drag(80, 1s)
+  released = blind.release(50, 1500ms)
+  expect released.sends([50]) and released.shows(50, :confirmed)
+
+  var dimmer = dimmer_at(50)
+  _ = dimmer.release(50, 1s)
+  expect dimmer.release(80, 1100ms).sends([])
+  replaced = dimmer.release(50, 1200ms)
+  expect replaced.sends([50]) and replaced.shows(50, :confirmed)
+}
+
+test "nor does a value that the report agrees with" {
+  var dimmer = slider(0, 100, [Device { id: "lamp", tolerance: 5 }])
+  _ = dimmer.report("lamp", 50, 0s)
+  above = dimmer.release(54, 1s)
+  expect above.sends([54]) and above.shows(54, :confirmed)
+  below = dimmer.release(47, 1300ms)
+  expect below.sends([47]) and below.shows(47, :confirmed)
+}
