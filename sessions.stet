@@ -227,6 +227,39 @@ fn never_trusts_a_silent_device(
   true
 }
 
+// Once a device has been sent a value that its last report doesn't agree with, it may be anywhere.
+// So neither it nor the control is confirmed until it reports, whatever it's sent meanwhile.
+fn never_trusts_an_out_of_date_report(
+  edit control: Control,
+  which: Size,
+  calls: [(Call, Duration)],
+) -> Bool {
+  claim result
+
+  device = (control.links.get(which) else return true).device
+  var may_have_moved = false
+  for (call, now) in calls {
+    invariant which < control.links.size and control.links[which].device == device
+    invariant not may_have_moved
+      or control.links[which].contact is not :heard | :unheard
+
+    update = make_call(edit control, call, now) catch _ { continue }
+    member = control.members()[which]
+    if call is :report(id, _) and id == device.id { may_have_moved = false }
+    if update.commands.first_where(command => command.device == device.id) is some(command)
+      and member.reported is some(reported)
+      and not -device.tolerance <= reported - command.value <= device.tolerance {
+      may_have_moved = true
+    }
+
+    if may_have_moved and (member.status is :confirmed or update.status is :confirmed) {
+      return false
+    }
+  }
+
+  true
+}
+
 fn make_call(edit control: Control, call: Call, now: Duration) -> Update fails InputError {
   claim keeps_its_setup(old control, control)
   claim if succeeds {

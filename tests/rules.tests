@@ -30,6 +30,8 @@ type Record {
   // The latest command, until the device reports or its time is up.
   unanswered: Int? = none,
   is_silent: Bool = false,
+  // Whether it has been sent a value that its last report doesn't agree with, since that report.
+  is_out_of_date: Bool = false,
   is_offline: Bool = false,
   was_caught_up: Bool = false,
   was_dismissed: Bool = false,
@@ -42,7 +44,7 @@ fn Record.is_near(self, value: Int) -> Bool {
 // With no report since its command, a request's outcome depends on nothing but the old report.
 fn Record.pass_time(edit self, now: Duration) {
   if @unanswered is some(value) and @sent_at is some(time) and now >= time + @device.timeout {
-    if not @is_near(value) { @is_silent = true }
+    if @is_out_of_date or not @is_near(value) { @is_silent = true }
     @unanswered = none
   }
 }
@@ -57,6 +59,7 @@ fn Record.hear(edit self, value: Int, status: Status, chosen: Int, since_choice:
 
   @unanswered = none
   @is_silent = false
+  @is_out_of_date = false
   @is_offline = false
 }
 
@@ -168,12 +171,14 @@ fn Onlooker.watch(edit self, step: Step) {
       record.is_owed = false
       record.has_agreed = false
       record.unanswered = command.value
+      if not record.is_near(command.value) { record.is_out_of_date = true }
     }
 
-    // A silent device is never confirmed, and no other fails while its last report agrees.
+    // A silent device or an out-of-date report confirms nothing. Any other report that agrees rules
+    // out a failure.
     member = @control.members()[index]
     expect member.is_offline == record.is_offline
-    if record.is_silent {
+    if record.is_silent or record.is_out_of_date {
       expect member.status != :confirmed
       if record.unanswered is not none { expect member.status == :pending }
     } else if record.is_near(@chosen) {
