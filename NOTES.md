@@ -17,6 +17,7 @@
 11. If I never say that a device is offline, none is left out or caught up, and the control never says `partial`.
 12. A device that doesn't follow drags is never sent a value that I only dragged past. While the dragged value waits for me to let go, the device is pending and adds nothing to the wake time.
 13. If every device follows drags, no value waits for me to let go, and a pending control always has a wake time.
+14. An out-of-date report never confirms a request.
 
 ## Other rules
 - A device goes silent at a command's deadline even if a newer value is waiting for its turn or for the end of a drag, though the control then stays `pending`. A command that's followed by another command before its deadline never fails, so it makes no device silent.
@@ -32,7 +33,7 @@
 - A last report that looks like an old echo is believed at the timeout, as a failure. Until then the control stays still.
 - A confirmed request may fail if somebody soon sets a value that our commands could explain. Click 90 and then 60 on a lamp at 20 that only reports the 60. If somebody sets 30 two seconds later, the control stays at 60 for another timeout, and then shows 30 as `failed`.
 - A late echo or a step of a fade turns `confirmed` back to `pending`, without moving the control.
-- On, off, on is confirmed by its last echo. If the device sends fewer, it's confirmed at the timeout, provided that the last report agrees.
+- On, off, on is confirmed by its last echo. If the device sends fewer, it's confirmed at the timeout, provided that the last report agrees and came after the off was sent.
 - A fade gets more time for as long as it keeps getting nearer. One that stalls or wobbles fails. A device's first report ever may count as such a step.
 - A command stays recent while the device creeps on within its tolerance of it, but not while a reading only flickers there.
 - A confirmed control stays at the user's value, and doesn't snap to the device's rounding of it.

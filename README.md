@@ -66,12 +66,17 @@ A toggle goes by what's drawn, failed devices included. So until you mark it off
 |-|-|
 | `failed` | Some device didn't reach the value in time, or stayed silent, so its last report is used. This lasts until a new request, a catch-up, a late confirmation or `dismiss_failure`, or until that device stops counting. |
 | `pending` | None has failed, and some device has yet to answer, or to be sent its value. |
-| `confirmed` | Every device's last report agrees with the request, none is silent, and none is offline. |
+| `confirmed` | Every device's last report is up to date and agrees with the request, and no device is silent or offline. |
 | `partial` | It would be `confirmed`, but some device is offline. One member's own status is never this. |
 | `idle` | There's no request to speak of, or a device has been changed by somebody or gone offline since. |
 
-Many devices only report changes, so a request for the value that a device already has is sent, but needs no fresh report. The exception is a **silent** device: one that went offline, or failed a request with no report since its command was sent. Until its next accepted report, each request to it is pending and then fails, even if its old report agrees. `dismiss_failure` clears the failure, but not the silence. That leaves two limits:
-- A dead device can confirm the value that it last reported, until a request to it has failed or you mark it offline.
+Many devices only report changes, so a request for the value that a device already has is sent, but needs no fresh report. There are two exceptions:
+- A device's last report goes **out of date** when it's sent a value that the report doesn't agree with, within its tolerance. A value that was never sent puts nothing out of date.
+- A device goes **silent** when it goes offline, or fails a request with no report since its command was sent.
+
+Either lasts until the device's next accepted report. Meanwhile each request to it is pending and then fails, even if its old report agrees. `dismiss_failure` clears the failure, but ends neither. That leaves three limits:
+- A dead device can confirm the value that it last reported, until it's sent another or you mark it offline.
+- A working device that's sent away and back, and reports neither change, fails.
 - A silent device that works, but has no change to report, fails.
 
 ## Devices that don't follow drags
@@ -101,9 +106,10 @@ These are proved of every call, in any state and for a group of any size. [rules
 - **Sending.** A call sends each queued value whose device has had its spacing, unless it's held back. It sends that once, and nothing else. Only a choice or a catch-up queues a value, and a device is pending while it has one.
 - **Holding back.** A value that a drag chooses is held back from each device that doesn't follow drags, until the next `release`, `toggle` or `let_go`. The device counts as that value meanwhile. Nothing else is ever held back.
 - **Deadlines.** Each command gets a deadline one timeout later. Only that device's reports can move it, each to one timeout after the report. A request doesn't fail before its deadline, or stay pending after it.
-- **Failing.** If the deadline comes with the device elsewhere or silent, the device is marked as failed, and so is the control if the device counts. The device stays failed until a new request, a catch-up, a report that agrees, or `dismiss_failure`, which clears every failed device. An idle device stays idle until a new request.
+- **Failing.** If the deadline comes with the device elsewhere, silent or out of date, the device is marked as failed, and so is the control if the device counts. The device stays failed until a new request, a catch-up, a report that agrees, or `dismiss_failure`, which clears every failed device. An idle device stays idle until a new request.
 - **Confirming.** A device is only confirmed while its last report is within its tolerance of the request, and only failed while it isn't or the device is silent. That report may be from before the request.
-- **Silence.** A device goes silent just when it goes offline, or a deadline comes with the device elsewhere and no report since its command. Only its own accepted report ends that. A silent device is never confirmed.
+- **Out of date.** A report goes out of date just when its device is sent a value that it doesn't agree with. Only that device's next accepted report ends that, and until then the device is never confirmed.
+- **Silence.** A device goes silent just when it goes offline, or a deadline comes with the device elsewhere or out of date, and no report since its command. Only its own accepted report ends that. A silent device is never confirmed.
 - **Offline.** A device is offline just from `mark_offline` until its next accepted report, and `offline_count` and `members` say so. Going offline lets time pass, and then makes a confirmed device idle and leaves any other status alone.
 - **Catching up.** A device is caught up just when the four conditions above hold. It then counts as the requested value, and its command is spaced and timed like any other.
 - **Drawing.** Unless the control is held, an Update's `value` is the blend of the values of the devices that count. A failed or idle device counts as its last report, and a confirmed one is within its tolerance of that. The `status` sums up theirs as in the table above. Held or not, `is_mixed` is true just when two of them have different values.
@@ -119,7 +125,7 @@ These rules are also proved, mostly of whole sessions, in [sessions.stet](sessio
 - A device that doesn't follow drags is only sent the last value that the user let go at, and nothing from a drag's first move to its end. Letting go includes `let_go`, so a lost pointer sends the value that the drag had reached.
 - A device is only pending with no `wake_at` if it doesn't follow drags and the control is still held.
 - The control is never `confirmed` while a device is offline, or `partial` while none is. While a device is online, the control only fails if an online one has, and if it isn't held, the offline ones' last reports and requests make no difference to its value or status.
-- Once a device has gone offline, or failed with no report since its command, neither it nor the control is confirmed until it reports.
+- Once a device has gone offline, failed with no report since its command, or been sent a value that its last report doesn't agree with, neither it nor the control is confirmed until it reports.
 - If the next call after a release is a report within its device's tolerance of that value, even past an end of the range, it's accepted and agrees with the request. The device is then pending or confirmed.
 - After a release, a caller who only ticks at each `wake_at` sends the value to every device, and nothing is pending after at most two ticks for each device. If no report comes, and a device is elsewhere or was already silent, that device has then failed, and so has the control if the device counts.
 

@@ -17,9 +17,10 @@ pub type Stage = waiting | contested | confirmed | failed | closed
 // A request that has been sent.
 pub data Request { value: Value, stage: Stage, sent_at: Duration, deadline: Duration }
 
-// Whether a device has reported since its last command. It's silent from when a request fails with
-// no such report, or it goes offline, until it next reports.
-pub type Contact = heard | unheard | silent
+// Whether a device has reported since its last command. It's out of date once it's sent a value
+// that it hadn't last reported, within its tolerance. It's silent once a request fails with no
+// report since its command, or it goes offline. Either lasts until it next reports.
+pub type Contact = heard | unheard | out_of_date | silent
 
 pub type Link {
   pub readonly device: Device,
@@ -37,11 +38,11 @@ pub type Link {
   trail: Trail,
 }
   // A request is only confirmed for as long as the device's last report agrees with it, and
-  // never while the device is silent.
+  // never while that report is out of date or the device is silent.
   claim if @sent is some(request) and request.stage is :confirmed {
     @reported is some(reported)
       and @device.agrees(reported, request.value)
-      and @contact is not :silent
+      and @contact is :heard | :unheard
   }
 
   // Nor is it failed while that report agrees, unless the device is silent.
@@ -50,7 +51,7 @@ pub type Link {
   }
 
   // A failure with no report since its command leaves the device silent.
-  claim if @sent is some(request) and request.stage is :failed { @contact is not :unheard }
+  claim if @sent is some(request) and request.stage is :failed { @contact is :heard | :silent }
 
   claim if @is_offline { @contact is :silent }
   claim if @is_held_back { @queued is not none and not @device.follows_drags }
@@ -119,7 +120,10 @@ pub fn Link.send_due(edit self, now: Duration) -> Value? {
   @trail.add(@device, value, @reported, now)
   @sent = Request { value, stage, sent_at: now, deadline: now + @device.timeout }
   @queued = none
-  if @contact is :heard { @contact = :unheard }
+  if @contact is :heard | :unheard {
+    @contact = if @is_at(value) { :unheard } else { :out_of_date }
+  }
+
   value
 }
 
@@ -129,7 +133,7 @@ pub fn Link.expire(edit self, now: Duration) {
   if @sent is some(request) and request.is_open() and now >= request.deadline {
     stage: Stage = if @is_at(request.value) { :confirmed } else { :failed }
     @sent = Request { ..request, stage }
-    if stage is :failed and @contact is :unheard { @contact = :silent }
+    if stage is :failed and @contact is not :heard { @contact = :silent }
   }
 }
 
@@ -193,14 +197,14 @@ pub fn Link.dismiss_failure(edit self) {
   if edit @sent is some(request) and request.stage is :failed { request.stage = :closed }
 }
 
-// Whether the device's last report agrees with this value. A silent device could be anywhere.
+// Whether the device's last report agrees with this value, and is still to be believed.
 pub fn Link.is_at(self, value: Value) -> Bool {
   claim result
-    == (@contact is not :silent
+    == (@contact is :heard | :unheard
       and @reported is some(last)
       and -@device.tolerance <= last - value <= @device.tolerance)
 
-  @contact is not :silent and @reported is some(reported) and @device.agrees(reported, value)
+  @contact is :heard | :unheard and @reported is some(reported) and @device.agrees(reported, value)
 }
 
 // Whether the device is expected to stay where it last said it was.
@@ -218,7 +222,7 @@ pub spec fn Link.is_ready(self, now: Duration) -> Bool {
   if @last_sent_at() is some(time) { now >= time + @device.spacing } else { true }
 }
 
-// Whether the newest request has run out of time, with the device silent or somewhere else.
+// Whether the newest request has run out of time, with the device not known to be there.
 pub spec fn Link.is_overdue(self, now: Duration) -> Bool {
   @queued is none
     and @status() is :pending

@@ -199,7 +199,7 @@ spec fn follows_its_request(before: Link, after: Link, input: Input, now: Durati
   newest = owed_to(before, input, now)
   is_sent = newest is not none and has_its_turn(before, input, now)
   after.reported == (heard else before.reported)
-    and after.contact == contact_after(before, input, is_sent, now)
+    and after.contact == contact_after(before, input, if is_sent { newest } else { none }, now)
     and after.is_held_back == waits_for_release(before, input)
     and after.is_offline == (goes_offline(input, before) or (before.is_offline and heard is none))
     and remembers_the_choice(before, after, input, now)
@@ -228,20 +228,25 @@ spec fn remembers_the_choice(before: Link, after: Link, input: Input, now: Durat
 }
 
 // A device goes silent just when it goes offline, or a request runs out of time with no report
-// since its command, and no earlier one that agrees. Only its own report ends that. A report
-// answers no command that goes out in the same call.
-spec fn contact_after(before: Link, input: Input, is_sent: Bool, now: Duration) -> links.Contact {
+// since its command, and no earlier one that's up to date and agrees. A report goes out of date
+// just when a value is sent that it doesn't agree with. Only the device's own report ends either. A
+// report answers no command that goes out in the same call.
+spec fn contact_after(before: Link, input: Input, sent: Value?, now: Duration) -> links.Contact {
   if goes_offline(input, before) { return :silent }
 
   heard = report_in(input, before)
-  goes_silent = before.contact is :unheard
+  goes_silent = before.contact is :unheard | :out_of_date
     and before.sent is some(request)
     and request.is_open()
     and now >= request.deadline
     and not before.is_at(request.value)
 
   if heard is none and (before.contact is :silent or goes_silent) { return :silent }
-  if is_sent { :unheard } else if heard is none { before.contact } else { :heard }
+  if heard is none and before.contact is :out_of_date { return :out_of_date }
+
+  value = sent else return if heard is none { before.contact } else { :heard }
+  last = heard else before.reported
+  if last is some(known) and before.device.agrees(known, value) { :unheard } else { :out_of_date }
 }
 
 // A command gets one timeout to be answered in, unless the device is there already.

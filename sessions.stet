@@ -240,15 +240,14 @@ fn never_trusts_an_out_of_date_report(
   var may_have_moved = false
   for (call, now) in calls {
     invariant which < control.links.size and control.links[which].device == device
-    invariant not may_have_moved
-      or control.links[which].contact is not :heard | :unheard
+    invariant not may_have_moved or control.links[which].contact is :out_of_date | :silent
 
     update = make_call(edit control, call, now) catch _ { continue }
     member = control.members()[which]
     if call is :report(id, _) and id == device.id { may_have_moved = false }
     if update.commands.first_where(command => command.device == device.id) is some(command)
-      and member.reported is some(reported)
-      and not -device.tolerance <= reported - command.value <= device.tolerance {
+        and member.reported is some(reported)
+        and not -device.tolerance <= reported - command.value <= device.tolerance {
       may_have_moved = true
     }
 

@@ -286,16 +286,14 @@ test "a device goes silent at the deadline, even if a newer request hides the fa
   expect plug.tick(9s).shows(0, :failed)
 }
 
-test "a dead device still confirms its last report until a request to it has failed" {
+test "a dead device still confirms its last report until it's sent another value" {
   var plug = on_off([Device { id: "plug" }])
   _ = plug.report("plug", 0, 0s)
   expect plug.release(0, 1s).shows(0, :confirmed)
   expect plug.release(0, 1m).shows(0, :confirmed)
-
-  // The "on" is replaced before its deadline, so it never fails.
   _ = plug.release(1, 2m)
   expect plug.release(0, 2m + 1s).shows(0, :pending)
-  expect plug.tick(3m).shows(0, :confirmed)
+  expect plug.tick(3m).shows(0, :failed)
 }
 
 test "a lamp that rounds full brightness past the range has obeyed" {
@@ -420,6 +418,7 @@ test "time passes before a device goes offline" {
   _ = dimmer.release(80, 1s)
 
   // With no report of the 80, this is confirmed at its deadline, unless the lamp is gone by then.
+  _ = dimmer.report("lamp", 20, 1500ms)
   expect dimmer.release(20, 2s).wake_at == 5s
   var earlier = copy dimmer
   expect dimmer.mark_offline("lamp", 5s).shows(20, :idle)

@@ -64,10 +64,10 @@ type Flurry {
   now: Duration = 0s,
   chosen: Int = 0,
   is_lost: Bool = false,
-  // Whether the lamp has reported since the last click.
-  has_answered: Bool = false,
-  // Whether an earlier click failed with no answer, and the lamp hasn't reported since.
-  is_silent: Bool = false,
+  // The lamp's last report, as the control counts it.
+  reported: Int?,
+  // Whether the lamp has been sent a value that its last report doesn't agree with, since then.
+  is_out_of_date: Bool = false,
   // Whether the control has left the user's value or failed, while the lamp had the last command.
   was_disturbed: Bool = false,
 }
@@ -88,14 +88,15 @@ fn Flurry.new(
 
   var control = steady.slider(0, high, [device])
   if has_reported { _ = control.report("lamp", lamp.level, 0s) }
-  Flurry { lamp, control, high }
+  reported: Int? = if has_reported { lamp.level } else { none }
+  Flurry { lamp, control, high, reported }
 }
 
 fn Flurry.watch(edit self, update: Update) {
   if update.value != @chosen or update.status is :failed {
-    // A lamp that's silent or has never reported can't confirm anything, unless it has to move.
+    // A lamp whose report is out of date or missing can't confirm anything, unless it has to move.
     is_at_rest = @lamp.level == @lamp.target and @lamp.reports.is_empty()
-    cannot_confirm = (@is_silent or update.value is none) and is_at_rest
+    cannot_confirm = @is_out_of_date and is_at_rest
     if not @is_lost and not cannot_confirm { @was_disturbed = true }
   }
 }
@@ -104,8 +105,8 @@ fn Flurry.wait_a_beat(edit self) {
   @now += beat
   @lamp.run(@now)
   while @lamp.reports.first() is some(report) and report.arrives_at <= @now {
-    @has_answered = true
-    @is_silent = false
+    @reported = min(report.level, @high)
+    @is_out_of_date = false
     @watch(@control.report("lamp", @lamp.reports.remove(0).level, @now))
   }
 
@@ -115,9 +116,9 @@ fn Flurry.wait_a_beat(edit self) {
 // Makes two to five clicks, of which some are lost, and waits until everything is at rest.
 fn Flurry.play(edit self, edit rng: Rng) {
   for _ in 0..2 + rng.below(4) {
-    if @control.status() is :failed and not @has_answered { @is_silent = true }
-    @has_answered = false
     @chosen = rng.below(@high + 1)
+    is_there = @reported is some(level) and (level - @chosen).abs() <= @lamp.tolerance()
+    if not is_there { @is_out_of_date = true }
     @is_lost = rng.below(5) == 0
     for command in @control.release(@chosen, @now).commands {
       if not @is_lost { @lamp.obey(command.value, @now) }
@@ -130,7 +131,7 @@ fn Flurry.play(edit self, edit rng: Rng) {
   @watch(@control.tick(@now + 24h))
 }
 
-test "a flurry of clicks never moves the control, and fails just if the lamp ends up elsewhere" {
+test "a flurry of clicks never moves the control, and fails just if the lamp isn't heard to obey" {
   set_time_limit(120s)
   var rng = random.new(each(0..100_000))
   var flurry = Flurry(random_lamp(edit rng), timeout: 1h)
@@ -138,7 +139,8 @@ test "a flurry of clicks never moves the control, and fails just if the lamp end
   expect not flurry.was_disturbed
 
   is_there = (flurry.lamp.level - flurry.chosen).abs() <= flurry.lamp.tolerance()
-  expect flurry.control.status() == if is_there { :confirmed } else { :failed }
+  is_confirmed = is_there and not flurry.is_out_of_date
+  expect flurry.control.status() == if is_confirmed { :confirmed } else { :failed }
 }
 
 test "a working lamp needs no more than its round trip plus one gap, even if it's never reported" {
@@ -148,7 +150,7 @@ test "a working lamp needs no more than its round trip plus one gap, even if it'
   var flurry = Flurry(lamp, lamp.round_trip + lamp.gap + 1ms, has_reported: rng.below(2) == 0)
   flurry.play(edit rng)
   expect not flurry.was_disturbed
-  if flurry.is_silent { expect flurry.control.status() == :failed }
+  if flurry.is_out_of_date { expect flurry.control.status() == :failed }
 }
 
 test "a lamp that rounds past the range only needs the extra time that it takes to fade back in" {
@@ -162,7 +164,7 @@ test "a lamp that rounds past the range only needs the extra time that it takes 
   expect not flurry.was_disturbed
 
   is_there = (min(flurry.lamp.level, high) - flurry.chosen).abs() <= lamp.tolerance()
-  if not is_there or flurry.is_silent {
+  if not is_there or flurry.is_out_of_date {
     expect flurry.control.status() is :failed
   } else {
     expect flurry.control.status() is :confirmed

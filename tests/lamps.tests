@@ -34,10 +34,8 @@ type Lamp {
   reports: Wire,
   // Whether somebody else has ever set it.
   was_overridden: Bool = false,
-  // Whether a report has arrived since its last command was sent.
-  has_answered: Bool = false,
-  // Whether it has failed with no answer, and no report has arrived since.
-  is_silent: Bool = false,
+  // Whether it has been sent a value that its last report doesn't agree with, since that arrived.
+  is_out_of_date: Bool = false,
   has_power: Bool = true,
   follows_drags: Bool = true,
 }
@@ -97,6 +95,12 @@ fn Lamp.is_near(self, a: Int, b: Int) -> Bool { (a - b).abs() <= @step / 2 }
 
 fn Lamp.is_at(self, value: Int) -> Bool { @is_near(@level, value) }
 
+// Whether it was sent away and back so quickly that it has neither change to report.
+fn Lamp.cannot_confirm(self, value: Int) -> Bool {
+  is_at_rest = @level == @target and @commands.messages.is_empty() and @reports.messages.is_empty()
+  @is_out_of_date and is_at_rest and @is_at(value)
+}
+
 // What one report did to the control.
 data Effect { before: Update, after: Update }
 
@@ -109,7 +113,8 @@ type Room {
   chosen: Int = 0,
   // The last value that the user let go at.
   released: Int? = none,
-  // Whether the control has ever left the user's value, or shown a failure.
+  // Whether the control has ever left the user's value or shown a failure, other than for a lamp
+  // that can't confirm.
   was_disturbed: Bool = false,
   has_failed: Bool = false,
   was_confirmed: Bool = false,
@@ -132,22 +137,35 @@ fn Room.new(seed: Int, loss_percent: Int, max_lamps: Int = 3, has_blind: Bool = 
 }
 
 fn Room.apply(edit self, update: Update) {
-  if update.value != @chosen or update.status is :failed { @was_disturbed = true }
+  members = @control.members()
+
+  // A lamp that can't confirm fails, and then counts as its own rounding of the value.
+  var leeway = 0
+  for index, lamp in @lamps {
+    if members[index].status is not :failed or update.status is not :failed { continue }
+    if lamp.cannot_confirm(@chosen) {
+      leeway = max(leeway, (lamp.level - @chosen).abs())
+    } else {
+      @was_disturbed = true
+    }
+  }
+
+  if not (update.value is some(value) and (value - @chosen).abs() <= leeway) {
+    @was_disturbed = true
+  }
+
   if update.status is :failed { @has_failed = true }
   if update.status is :confirmed { @was_confirmed = true }
   @latest = update
   for command in update.commands {
-    for edit lamp in @lamps {
+    for index, edit lamp in @lamps {
       if lamp.id != command.device { continue }
       expect lamp.follows_drags or command.value == @released
       lamp.commands.send(command.value, @now, edit @rng)
-      lamp.has_answered = false
+      if members[index].reported is some(level) and not lamp.is_near(level, command.value) {
+        lamp.is_out_of_date = true
+      }
     }
-  }
-
-  for index, member in @control.members() {
-    edit lamp = @lamps[index]
-    if member.status is :failed and not lamp.has_answered { lamp.is_silent = true }
   }
 }
 
@@ -163,8 +181,7 @@ fn Room.wait(edit self, time: Duration) {
     for index in 0..@lamps.size {
       @lamps[index].run(@now, edit @rng)
       while @lamps[index].reports.receive(@now) is some(value) {
-        @lamps[index].has_answered = true
-        @lamps[index].is_silent = false
+        @lamps[index].is_out_of_date = false
         update = @control.report(@lamps[index].id, value, @now)
         @heard.push(Effect { before: @latest, after: update })
         @apply(update)
@@ -203,12 +220,17 @@ fn Room.play(edit self) {
   @wait(50s)
 }
 
+fn Room.expect_obeyed(self) {
+  expect not @was_disturbed and @lamps.all(lamp => lamp.is_at(@chosen))
+  is_unheard = @lamps.any(lamp => lamp.is_out_of_date)
+  expect @control.status() == if is_unheard { :failed } else { :confirmed }
+}
+
 test "working lamps never move the control or fail it, and a later outside change shows at once" {
   set_time_limit(120s)
   var room = Room(each(0..1000), loss_percent: 0)
   room.play()
-  expect not room.was_disturbed
-  expect room.control.status() == :confirmed and room.lamps.all(lamp => lamp.is_at(room.chosen))
+  room.expect_obeyed()
 
   elsewhere = (room.chosen + 50) % 100
   for lamp in room.lamps { _ = room.control.report(lamp.id, elsewhere, room.now) }
@@ -219,8 +241,7 @@ test "a working blind is only sent released values, and never moves the control 
   set_time_limit(120s)
   var room = Room(each(0..1000), loss_percent: 0, has_blind: true)
   room.play()
-  expect not room.was_disturbed
-  expect room.control.status() == :confirmed and room.lamps.all(lamp => lamp.is_at(room.chosen))
+  room.expect_obeyed()
 }
 
 // This rare run once showed a failure.
@@ -239,7 +260,7 @@ test "when commands are lost, just the lamps that missed the last value or went 
   for index, member in room.control.members() {
     lamp = room.lamps[index]
     expect member.reported == lamp.level
-    is_confirmed = lamp.is_at(room.chosen) and not lamp.is_silent
+    is_confirmed = lamp.is_at(room.chosen) and not lamp.is_out_of_date
     expect member.status == if is_confirmed { :confirmed } else { :failed }
   }
 }
@@ -255,7 +276,9 @@ test "whenever somebody else sets a lamp, the control ends up telling the truth"
   for index, member in room.control.members() {
     lamp = room.lamps[index]
     expect member.reported == lamp.level
-    if not lamp.was_overridden {
+    if lamp.is_out_of_date {
+      expect member.status == :failed and lamp.is_at(room.chosen)
+    } else if not lamp.was_overridden {
       expect member.status == :confirmed
     } else if lamp.is_at(room.chosen) {
       expect member.status is :confirmed | :idle
