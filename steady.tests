@@ -910,3 +910,80 @@ test "nor does a value that the report agrees with" {
   below = dimmer.release(47, 1300ms)
   expect below.sends([47]) and below.shows(47, :confirmed)
 }
+
+// Reports each value at its time, and expects the control to stay pending and in place.
+fn Control.report_unmoved(edit self, reports: [(Value, Duration)]) {
+  before = @value()
+  for (value, now) in reports {
+    update = @report("lamp", value, now)
+    expect update.value == before and update.status == :pending
+  }
+}
+
+// A lamp that rounds to tens has been sent 30, 20, 80 and 20, and has got as far as the 80.
+fn dimmer_faded_to_80() -> Control {
+  var dimmer = slider(0, 100, [Device { id: "lamp", tolerance: 5 }])
+  _ = dimmer.report("lamp", 0, 0s)
+  _ = dimmer.release(30, 1s)
+  _ = dimmer.release(20, 2s)
+
+  // This is a step toward the 30, though it agrees with the 20 too.
+  _ = dimmer.report("lamp", 25, 2100ms)
+  _ = dimmer.report("lamp", 30, 2200ms)
+  _ = dimmer.release(80, 2400ms)
+  expect dimmer.release(20, 2700ms).value == 20
+  expect dimmer.report("lamp", 20, 3100ms).value == 20
+  dimmer.report_unmoved([(45, 3500ms), (70, 3600ms), (80, 3700ms)])
+  dimmer
+}
+
+test "a rounding lamp's own fade doesn't move the control on its way to the last value" {
+  var dimmer = dimmer_faded_to_80()
+  dimmer.report_unmoved([(55, 3800ms), (30, 3900ms)])
+  expect dimmer.report("lamp", 20, 4s).value == 20
+  expect dimmer.tick(20s).shows(20, :confirmed)
+}
+
+test "nor does it hide that the last command was lost, or stop its catch-up" {
+  var dimmer = dimmer_faded_to_80(), gone = copy dimmer
+  expect dimmer.tick(20s).shows(80, :failed)
+
+  _ = gone.mark_offline("lamp", 4s)
+  back = gone.report("lamp", 80, 9s)
+  expect back.sends([20]) and back.shows(20, :pending) and back.wake_at == 12s
+}
+
+test "a lost request fails even if one step of a fade passed for three answers" {
+  var dimmer = slider(0, 100, [Device { id: "lamp", tolerance: 1 }])
+  _ = dimmer.report("lamp", 0, 0s)
+  _ = dimmer.release(6, 1s)
+  _ = dimmer.release(6, 2s)
+  _ = dimmer.release(4, 2300ms)
+  _ = dimmer.report("lamp", 5, 2300ms)
+  _ = dimmer.report("lamp", 6, 2400ms)
+  _ = dimmer.release(16, 2600ms)
+  _ = dimmer.release(4, 2900ms)
+  expect dimmer.report("lamp", 4, 3600ms).value == 4
+  dimmer.report_unmoved([(9, 3900ms), (14, 4s), (16, 4100ms)])
+  expect dimmer.tick(30s).shows(16, :failed)
+}
+
+test "a fade between commands that only seemed answered doesn't move the control, however slow" {
+  var dimmer = slider(0, 100, [Device { id: "lamp", tolerance: 2, timeout: 14s }])
+  _ = dimmer.report("lamp", 16, 0s)
+
+  // Each report is 12 s behind, and a fade keeps passing for answers to later commands.
+  _ = dimmer.release(12, 1s)
+  _ = dimmer.release(15, 5s)
+  _ = dimmer.release(8, 10s)
+  _ = dimmer.report("lamp", 13, 13s)
+  _ = dimmer.report("lamp", 10, 14s)
+  _ = dimmer.release(16, 15s)
+  _ = dimmer.report("lamp", 13, 17s)
+  _ = dimmer.report("lamp", 15, 18s)
+  _ = dimmer.release(9, 20s)
+  _ = dimmer.report("lamp", 12, 22s)
+  _ = dimmer.report("lamp", 10, 23s)
+  dimmer.report_unmoved([(13, 27s), (15, 28s), (12, 32s)])
+  expect dimmer.report("lamp", 10, 33s).shows(9, :confirmed)
+}
