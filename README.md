@@ -132,7 +132,7 @@ These rules are also proved, mostly of whole sessions, in [sessions.stet](sessio
 The proofs stop at the Update, so sending its commands and setting the timer are up to you. No rule relies on a check at run time.
 
 ## What's only tested
-- Telling echoes and fades from outside changes. So it's only tested that an echo leaves a control still when it isn't held, that an outside change or a confirmation shows before the deadline, and that a later outside change makes a confirmed request idle and not failed.
+- Telling echoes and fades from outside changes. So it's only tested that an echo or a fade leaves a control still when it isn't held and hides no lost request, that an outside change or a confirmation shows before the deadline, and that a later outside change makes a confirmed request idle and not failed.
 - Which reports earn a fade more time. So it's only tested that a slow fade doesn't fail, and that a device which keeps reporting can't keep a request pending forever.
 - `on_off`, the settings' defaults, which error a refusal gives, and calls from JavaScript.
 

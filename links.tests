@@ -558,3 +558,13 @@ test "a device that doesn't round has nothing left to do after its answer" {
   lamp.report(50, 4s)
   expect lamp.shows(50, :idle)
 }
+
+test "a change shows at once where only a command that the device has finished could explain it" {
+  var lamp = lamp_at(41, tolerance: 2)
+  lamp.send([40, 43, 46, 49, 52, 55])
+
+  // Several steps agree with two commands, and the 40 is forgotten before the 43.
+  for step in 0..=15 { lamp.report(40 + step, 1500ms + 200ms * step) }
+  lamp.report(39, 5150ms)
+  expect lamp.shows(39, :idle)
+}

@@ -23,6 +23,9 @@ type Entry {
   nearest: Value?,
   // The lowest and highest reports since the command has had time to arrive.
   visited: (Value, Value)?,
+  // A step toward one command's rounded value can pass for the answer to the next ones. So these
+  // are the lowest and highest commands that the device may have yet to finish, up to this one.
+  unfinished: (Value, Value),
 }
 
 pub type Trail {
@@ -58,6 +61,7 @@ pub fn Trail.add(edit self, device: Device, value: Value, start: Value?, now: Du
     stretch,
     nearest: start,
     visited: start.map(position => (position, position)),
+    unfinished: (value, value),
   })
 }
 
@@ -80,13 +84,19 @@ pub fn Trail.explain(
   now: Duration,
 ) -> Cause {
   // A device that's still finishing an answered command may have had none of the later ones.
-  is_settling = previous is some(last) and @may_be_settling(device, last, value)
+  settling = @find_settling(device, previous, value)
   oldest = @entries.find_where(
-    entry => entry.fate is :unanswered and (is_settling or entry.may_pass(device, value))
+    entry => entry.fate is :unanswered and (settling is not none or entry.may_pass(device, value))
   )
 
+  // It has finished every command before that one, so once it's there, they explain nothing more.
+  if settling is some(index) and device.agrees(value, @entries[index].value) {
+    edit entry = @entries[index]
+    entry.unfinished = (entry.value, entry.value)
+  }
+
   cause: Cause = if oldest is some(index) and device.agrees(value, @entries[index].value) {
-    @answer(device, index, value)
+    @answer(device, index, value, settling)
     :echo
   } else if previous == value {
     :echo
@@ -125,32 +135,48 @@ pub fn Trail.follow(
   var is_progress = false
   newest = @entries.size - 1
   for index, edit entry in @entries {
-    // The newest may only seem answered, by a step toward an earlier command's rounded value.
-    is_followed = index == newest or entry.may_be_underway(device)
+    // A command may only seem answered, by a step toward an earlier one's rounded value.
+    is_followed =
+      index == newest or entry.may_be_underway(device) or entry.may_settle_through(device, position)
     is_progress = is_followed and entry.follow(device, position, cause, now)
   }
 
   is_progress
 }
 
-// Whether this move could be the rest of a fade to an answered command's rounded value.
-fn Trail.may_be_settling(self, device: Device, from: Value, to: Value) -> Bool {
-  @entries.any(entry => {
-    entry.fate is :answered and device.agrees(from, entry.value) and device.agrees(to, entry.value)
-  })
+// Finds the oldest answered command that the device could still be finishing, with this move.
+fn Trail.find_settling(self, device: Device, previous: Value?, value: Value) -> Size? {
+  last = try previous
+  @entries.find_where(
+    entry => entry.may_settle_through(device, last) and entry.may_settle_through(device, value)
+  )
 }
 
 fn Trail.is_late_echo(self, device: Device, value: Value) -> Bool {
-  @entries.any(entry => entry.fate is not :unanswered and device.agrees(value, entry.value))
+  @entries.any(entry => entry.fate is not :unanswered and entry.is_near_unfinished(device, value))
 }
 
-fn Trail.answer(edit self, device: Device, index: Size, value: Value) {
+fn Trail.answer(edit self, device: Device, index: Size, value: Value, settling: Size?) {
   require index < @entries.size
+
+  // The device may still have to finish the command that it's settling on, and those after it.
+  var low = @entries[index].value, high = low
+  for earlier, entry in @entries[..index] {
+    if earlier >= (settling else index) and entry.fate is :answered {
+      low = min(low, entry.value)
+      high = max(high, entry.value)
+    }
+  }
 
   // Commands in a row that round to the same value may get just one report among them.
   for edit entry in @entries[index..] {
     if not device.agrees(value, entry.value) { break }
     entry.fate = :answered
+    low = min(low, entry.value)
+    high = max(high, entry.value)
+
+    // If reports come out of order, the whole stretch stays open anyway.
+    if not device.reports_out_of_order { entry.unfinished = (low, high) }
   }
 
   for edit entry in @entries[..index] {
@@ -172,6 +198,16 @@ fn Entry.may_be_underway(self, device: Device) -> Bool {
 fn Entry.may_pass(self, device: Device, value: Value) -> Bool {
   @may_be_underway(device)
     and @stretch.low - device.tolerance <= value <= @stretch.high + device.tolerance
+}
+
+// Whether the device could still report this value, though the command seems answered.
+fn Entry.may_settle_through(self, device: Device, value: Value) -> Bool {
+  @fate is :answered and @is_near_unfinished(device, value)
+}
+
+fn Entry.is_near_unfinished(self, device: Device, value: Value) -> Bool {
+  (low, high) = @unfinished
+  low - device.tolerance <= value <= high + device.tolerance
 }
 
 // At first the device may be heading elsewhere, on an earlier command.
