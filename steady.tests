@@ -987,3 +987,102 @@ test "a fade between commands that only seemed answered doesn't move the control
   dimmer.report_unmoved([(13, 27s), (15, 28s), (12, 32s)])
   expect dimmer.report("lamp", 10, 33s).shows(9, :confirmed)
 }
+
+// A lamp at 50 that has been sent 80 at 1 s.
+fn dimmer_sent_80() -> Control {
+  var dimmer = dimmer_at(50)
+  expect dimmer.release(80, 1s).sends([80])
+  dimmer
+}
+
+test "a lamp that somebody has turned off stays off when it comes back, until my next choice" {
+  var dimmer = dimmer_sent_80()
+  expect dimmer.report("lamp", 0, 1500ms).shows(0, :pending)
+  expect dimmer.tick(4s).shows(0, :failed)
+  _ = dimmer.mark_offline("lamp", 5s)
+  back = dimmer.report("lamp", 0, 20s)
+  expect back.sends([]) and back.shows(0, :failed)
+
+  _ = dimmer.mark_offline("lamp", 21s)
+  expect dimmer.release(30, 22s).sends([30])
+  again = dimmer.report("lamp", 0, 23s)
+  expect again.sends([30]) and again.shows(30, :pending) and again.wake_at == 26s
+}
+
+test "somebody's change calls off a catch-up even after the request has failed" {
+  var dimmer = dimmer_sent_80()
+  expect dimmer.tick(4s).shows(50, :failed)
+  _ = dimmer.report("lamp", 0, 6s)
+  _ = dimmer.mark_offline("lamp", 7s)
+  back = dimmer.report("lamp", 100, 20s)
+  expect back.sends([]) and back.shows(100, :failed)
+}
+
+test "a repeat, or a step of my own fade, calls off no catch-up" {
+  var dimmer = dimmer_sent_80()
+  (value, now) = each((50, 6s), (60, 1500ms))
+  _ = dimmer.report("lamp", value, now)
+  _ = dimmer.mark_offline("lamp", 7s)
+  back = dimmer.report("lamp", 100, 20s)
+  expect back.sends([80]) and back.shows(80, :pending)
+}
+
+test "somebody's change during a hold calls off the catch-up, but a release starts afresh" {
+  var dimmer = dimmer_at(50)
+  _ = dimmer.drag(80, 1s)
+  expect dimmer.report("lamp", 0, 1500ms).value == 80
+  var released = copy dimmer
+  _ = dimmer.let_go(2s)
+  _ = dimmer.mark_offline("lamp", 3s)
+  expect dimmer.report("lamp", 0, 9s).sends([])
+
+  _ = released.release(80, 2s)
+  _ = released.mark_offline("lamp", 3s)
+  expect released.report("lamp", 0, 9s).sends([80])
+}
+
+test "a change from before my newest value was sent calls off no catch-up" {
+  var dimmer = dimmer_sent_80()
+  _ = dimmer.release(70, 1100ms)
+  _ = dimmer.report("lamp", 0, each(1150ms, 1200ms))
+  _ = dimmer.tick(1200ms)
+  _ = dimmer.mark_offline("lamp", 2s)
+  expect dimmer.report("lamp", 0, 9s).sends([70])
+}
+
+test "somebody's change to one lamp leaves the other its catch-up" {
+  var group = two_lamps(50, 50)
+  _ = group.release(80, 1s)
+  _ = group.report("a", 0, 1500ms)
+  _ = group.mark_offline("a", 2s)
+  _ = group.mark_offline("b", 2s)
+  expect group.report("a", 0, 9s).sends([])
+  expect group.report("b", 0, 9s).commands == [Command { device: "b", value: 80 }]
+}
+
+test "somebody's change calls off a catch-up that's waiting for its spacing" {
+  var dimmer = dimmer_with_a_catch_up_waiting()
+  changed = dimmer.report("lamp", 100, each(1700ms, 2s))
+  expect changed.sends([]) and changed.shows(100, :pending) and changed.wake_at == 4s
+  late = dimmer.tick(4s)
+  expect late.sends([]) and late.shows(100, :failed)
+}
+
+test "the failure that a waiting catch-up hid is then shown, and can't be dismissed before" {
+  var dimmer = slider(0, 100, [Device { id: "lamp", spacing: 10s }])
+  _ = dimmer.mark_offline("lamp", 0s)
+  _ = dimmer.release(80, 1s)
+  expect dimmer.report("lamp", 50, 5s).shows(80, :pending)
+  if each(true, false) { expect dimmer.dismiss_failure(6s).shows(80, :pending) }
+  expect dimmer.report("lamp", 0, 7s).shows(0, :failed)
+  expect dimmer.tick(11s).sends([])
+}
+
+test "a late answer is nobody else's change, so it calls off no catch-up that's waiting" {
+  var dimmer = slider(0, 100, [Device { id: "lamp", spacing: 10s }])
+  _ = dimmer.mark_offline("lamp", 0s)
+  _ = dimmer.release(80, 1s)
+  _ = dimmer.report("lamp", 50, 5s)
+  _ = dimmer.report("lamp", 80, 7s)
+  expect dimmer.tick(11s).sends([80])
+}
