@@ -222,6 +222,13 @@ pub spec fn Link.is_ready(self, now: Duration) -> Bool {
   if @last_sent_at() is some(time) { now >= time + @device.spacing } else { true }
 }
 
+// Whether this report would be put down to somebody else, and not to one of our commands.
+pub spec fn Link.blames_somebody_else(self, value: Value, now: Duration) -> Bool {
+  var trail = @trail
+  trail.expire(now)
+  trail.explain(@device, value, @reported, now) is :outside
+}
+
 // Whether the newest request has run out of time, with the device not known to be there.
 pub spec fn Link.is_overdue(self, now: Duration) -> Bool {
   @queued is none

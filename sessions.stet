@@ -112,6 +112,69 @@ spec fn commands_so_far(link: Link) -> Int {
   (if link.was_caught_up { 2 } else { 1 }) - (if link.queued is none { 0 } else { 1 })
 }
 
+// However long the session, once a device has been sent the user's newest value, and somebody else
+// is seen to change it while it's online, it's sent nothing until the user chooses again.
+fn never_undoes_a_change(
+  low: Value,
+  high: Value,
+  members: [Device],
+  blend: Blend,
+  which: Size,
+  calls: [(Call, Duration)],
+) -> ProofOnly<Bool> {
+  claim result
+
+  device = members.get(which) else return proof_only(true)
+  var control = slider(low, high, members, blend) catch _ { return proof_only(true) }
+  var sent: Value? = none
+  spec var was_changed = false
+  spec var was_undone = false
+  for (call, now) in calls {
+    invariant not was_undone
+    invariant which < control.links.size and control.links[which].device == device
+    invariant sent is none or control.links[which].sent?.value == sent
+    invariant sent is none
+      or control.links[which].queued is none
+      or control.links[which].was_caught_up
+    invariant not was_changed
+      or (control.links[which].queued is none and control.links[which].was_caught_up)
+
+    spec before = control
+    held_at = if control.is_held() { control.value() } else { none }
+    update = make_call(edit control, call, now) catch _ { continue }
+    if call is :release(_) | :toggle or (call is :drag(_) and update.value != held_at) {
+      sent = none
+      spec was_changed = false
+    }
+
+    if call is :report(id, value) and id == device.id and sent is some(newest) {
+      spec was_changed = was_changed or is_seen_to_leave(before, which, newest, value, now)
+    }
+
+    if update.commands.first_where(command => command.device == device.id) is some(command) {
+      spec was_undone = was_undone or was_changed
+      sent = command.value
+    }
+  }
+
+  proof_only(not was_undone)
+}
+
+// Whether this report says that somebody else has taken an online device away from that value.
+spec fn is_seen_to_leave(
+  control: Control,
+  which: Size,
+  from: Value,
+  to: Int,
+  now: Duration,
+) -> Bool {
+  link = control.links.get(which) else return false
+  value = nearest_in_range(control, to)
+  not link.is_offline
+    and not link.device.agrees(value, from)
+    and link.blames_somebody_else(value, latest_time(control, now))
+}
+
 // However long the session, a device that doesn't follow drags is only sent the last value that the
 // user let go at. From a drag's first move to its end, it's sent nothing and is pending.
 fn is_never_sent_a_passing_value(

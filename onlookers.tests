@@ -1,6 +1,7 @@
 // Checks the rules in NOTES.md from outside, under any gestures and reports, however senseless.
 
-import steady { Blend, Control, Device, Status, Update, Value }
+import ./steady { Blend, Control, Device, Status, Update, Value }
+import ./trails { Trail }
 
 // With few values, reports often match commands.
 type Level = Int where 0 <= it <= 6
@@ -21,7 +22,7 @@ type Step =
 // What an onlooker knows about one device.
 type Record {
   device: Device,
-  reported: Int? = none,
+  reported: Value? = none,
   sent_at: Duration? = none,
   // Whether a choice or a catch-up has yet to be sent to it.
   is_owed: Bool = false,
@@ -35,6 +36,10 @@ type Record {
   is_offline: Bool = false,
   was_caught_up: Bool = false,
   was_dismissed: Bool = false,
+  // Whether somebody else has changed it since it was sent the newest value. That can't always be
+  // seen from outside, so the onlooker borrows the package's way of telling changes from echoes.
+  was_changed: Bool = false,
+  trail: Trail = Trail(),
 }
 
 fn Record.is_near(self, value: Int) -> Bool {
@@ -49,10 +54,28 @@ fn Record.pass_time(edit self, now: Duration) {
   }
 }
 
-fn Record.hear(edit self, value: Int, status: Status, chosen: Int, since_choice: Duration) {
+fn Record.hear(
+  edit self,
+  value: Int,
+  status: Status,
+  chosen: Int,
+  chosen_at: Duration,
+  now: Duration,
+) {
+  @trail.expire(now)
+  cause = @trail.explain(@device, value, @reported, now)
+  _ = @trail.follow(@device, value, cause, now)
   @reported = value
+
+  was_sent = not @is_owed or @was_caught_up
+  if cause is :outside and not @is_offline and was_sent and not @is_near(chosen) {
+    @was_changed = true
+    @is_owed = false
+  }
+
   has_missed = status is :pending | :failed and not @is_owed and not @is_near(chosen)
-  if @is_offline and has_missed and since_choice < @device.catch_up and not @was_caught_up {
+  is_in_time = now - chosen_at < @device.catch_up
+  if @is_offline and has_missed and is_in_time and not @was_caught_up and not @was_changed {
     @is_owed = true
     @was_caught_up = true
   }
@@ -81,6 +104,7 @@ fn Onlooker.choose(edit self, value: Int) {
     record.is_owed = true
     record.was_caught_up = false
     record.was_dismissed = false
+    record.was_changed = false
   }
 }
 
@@ -115,7 +139,7 @@ fn Onlooker.act(edit self, step: Step) -> Update {
     }
     :report(which, value) => {
       status = @status_of(which)
-      @records[which].hear(value, status, @chosen, @now - @chosen_at)
+      @records[which].hear(value, status, @chosen, @chosen_at, @now)
       @control.report(@records[which].device.id, value, @now)
     }
     :offline(which) => {
@@ -167,6 +191,8 @@ fn Onlooker.watch(edit self, step: Step) {
     for command in update.commands.filter(command => command.device == record.device.id) {
       expect command.value == @chosen and record.is_owed and not waits_for_release
       if record.sent_at is some(sent_at) { expect @now - sent_at >= record.device.spacing }
+      record.trail.expire(@now)
+      record.trail.add(record.device, command.value, record.reported, @now)
       record.sent_at = @now
       record.is_owed = false
       record.has_agreed = false
