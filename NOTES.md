@@ -18,6 +18,7 @@
 12. A device that doesn't follow drags is never sent a value that I only dragged past. While the dragged value waits for me to let go, the device is pending and adds nothing to the wake time.
 13. If every device follows drags, no value waits for me to let go, and a pending control always has a wake time.
 14. An out-of-date report never confirms a request.
+15. A catch-up never undoes a change that the control recognized as somebody else's.
 
 ## Other rules
 - A device goes silent at a command's deadline even if a newer value is waiting for its turn or for the end of a drag, though the control then stays `pending`. A command that's followed by another command before its deadline never fails, so it makes no device silent.
@@ -41,7 +42,8 @@
 - A drag with no `press` before it is a choice even if it's to the value that's drawn, and so is a drag away and back. Either holds that value back from a device that doesn't follow drags.
 - Apart from a catch-up, a command is never retried. A failed one isn't undone.
 - A release is a new choice even if a drag has just chosen that value, so it starts the catch-up time again. `let_go`, and a drag to the value that's already held, don't. That's so even if `let_go` is what sends the value.
-- A catch-up that's waiting for its spacing is sent unless a newer choice replaces it, even if the catch-up time runs out, the device reports the value or goes offline again, or I dismiss a failure.
+- A catch-up that's waiting for its spacing is sent even if the catch-up time runs out, the device reports the value or goes offline again, or I dismiss a failure. If somebody else's change calls it off, the request goes on from where it had got to, and so may show as failed at once.
+- A device's first report ever counts as somebody else's change, and calls off its catch-up, if it's online, the report doesn't agree, and no recent command explains it. So does a step of our own fade that comes too late to be recognized.
 - A report that brings a device back while a value is waiting for it doesn't use up the catch-up for that choice.
 - `dismiss_failure` clears an offline device's failure too, and so calls off its catch-up, even if the control wasn't showing that failure.
 - A value that goes out in the call which says that its device is offline is pending, even if the device's last report agrees.

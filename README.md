@@ -96,13 +96,14 @@ When a report brings a device back, it's **caught up** if all of these are so:
 - The report doesn't agree with that request, within its tolerance.
 - Less than its `catch_up` time has passed since the user chose the value.
 - It hasn't been caught up for this choice already.
+- It hasn't reported somebody else's change since it was first sent this value. That counts even after a failure or during a hold, and changes are told from echoes and fades as usual. A report that brings the device back, repeats its last or agrees with the request is no such change.
 
-The newest value then goes to that device alone, once its spacing allows, unless a newer choice replaces it. The device is pending from that report on, and the command gets a full timeout. Otherwise the report is judged like any other, and the device counts again, failure and all. So `dismiss_failure` calls off a failed device's catch-up, and a lamp that obeyed, lost power and came back at full is left there. Nothing else is ever retried.
+The newest value then goes to that device alone, once its spacing allows, unless a newer choice replaces it or the device reports such a change first. The device is pending from that report on, and the command gets a full timeout. Otherwise the report is judged like any other, and the device counts again, failure and all. So `dismiss_failure` calls off a failed device's catch-up, and a lamp that obeyed, lost power and came back at full is left there. Nothing else is ever retried.
 
 ## What's proved
 These are proved of every call, in any state and for a group of any size. [rules.stet](rules.stet) has the exact terms. A **choice** is a release, a toggle, or a drag to anywhere but where the control is already held. So a drag to 40 and a release at 40 are two choices, and may be two commands. A value is **queued** while it waits to be sent.
 - **Holding.** No report, tick, `mark_offline` or `dismiss_failure` moves a held control, or ends the hold. `release`, `toggle` and `let_go` do end it.
-- **Choosing.** A drag or a release draws its value, and a toggle draws the other end of the range. Each choice is sent or queued for every device. Only a newer choice replaces a queued value.
+- **Choosing.** A drag or a release draws its value, and a toggle draws the other end of the range. Each choice is sent or queued for every device. Only a newer choice replaces a choice that's queued.
 - **Sending.** A call sends each queued value whose device has had its spacing, unless it's held back. It sends that once, and nothing else. Only a choice or a catch-up queues a value, and a device is pending while it has one.
 - **Holding back.** A value that a drag chooses is held back from each device that doesn't follow drags, until the next `release`, `toggle` or `let_go`. The device counts as that value meanwhile. Nothing else is ever held back.
 - **Deadlines.** Each command gets a deadline one timeout later. Only that device's reports can move it, each to one timeout after the report. A request doesn't fail before its deadline, or stay pending after it.
@@ -111,7 +112,7 @@ These are proved of every call, in any state and for a group of any size. [rules
 - **Out of date.** A report goes out of date just when its device is sent a value that it doesn't agree with. Only that device's next accepted report ends that, and until then the device is never confirmed.
 - **Silence.** A device goes silent just when it goes offline, or a deadline comes with the device elsewhere or out of date, and no report since its command. Only its own accepted report ends that. A silent device is never confirmed.
 - **Offline.** A device is offline just from `mark_offline` until its next accepted report, and `offline_count` and `members` say so. Going offline lets time pass, and then makes a confirmed device idle and leaves any other status alone.
-- **Catching up.** A device is caught up just when the four conditions above hold. It then counts as the requested value, and its command is spaced and timed like any other.
+- **Catching up.** A device is caught up just when the five conditions above hold. It then counts as the requested value, and its command is spaced and timed like any other. While it's queued, only a newer choice or somebody else's change calls it off. Which reports are such changes is only tested.
 - **Drawing.** Unless the control is held, an Update's `value` is the blend of the values of the devices that count. A failed or idle device counts as its last report, and a confirmed one is within its tolerance of that. The `status` sums up theirs as in the table above. Held or not, `is_mixed` is true just when two of them have different values.
 - **Range.** No Update draws a value outside the range. A report within its device's tolerance of the range is accepted, and recorded as the nearest value inside it.
 - **Waking.** `wake_at` is the first time at which a pending device is due to be sent its queued value or, if it has none, to reach its deadline. A device whose value is held back is left out, and if that leaves none, there's no `wake_at`. It's always in the future, for the 36,000 years that a Duration can count.
@@ -122,6 +123,7 @@ These are proved of every call, in any state and for a group of any size. [rules
 These rules are also proved, mostly of whole sessions, in [sessions.stet](sessions.stet).
 - Whatever calls are made, a device is only sent the user's newest value, and never sooner than its spacing allows.
 - A device is sent each choice at most once, or twice if it came back online within its catch-up time. With a catch-up time of 0, or if it never goes offline, it's never twice.
+- Once a device has been sent the newest value, and the control has put a report down to somebody else's change, the device is sent nothing until the next choice. The reports that are no such change are [above](#offline-devices).
 - A device that doesn't follow drags is only sent the last value that the user let go at, and nothing from a drag's first move to its end. Letting go includes `let_go`, so a lost pointer sends the value that the drag had reached.
 - A device is only pending with no `wake_at` if it doesn't follow drags and the control is still held.
 - The control is never `confirmed` while a device is offline, or `partial` while none is. While a device is online, the control only fails if an online one has, and if it isn't held, the offline ones' last reports and requests make no difference to its value or status.

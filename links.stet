@@ -32,9 +32,10 @@ pub type Link {
   pub readonly sent: Request? = none,
   pub readonly contact: Contact = :unheard,
   pub readonly is_offline: Bool = false,
-  // When the user made the newest choice, and whether the device has been caught up for it.
+  // When the user made the newest choice, and whether the device may still be caught up for it. If
+  // not, a queued value is the catch-up itself.
   pub readonly chosen_at: Duration = 0s,
-  pub readonly was_caught_up: Bool = false,
+  pub readonly may_catch_up: Bool = true,
   trail: Trail,
 }
   // A request is only confirmed for as long as the device's last report agrees with it, and
@@ -54,7 +55,10 @@ pub type Link {
   claim if @sent is some(request) and request.stage is :failed { @contact is :heard | :silent }
 
   claim if @is_offline { @contact is :silent }
-  claim if @is_held_back { @queued is not none and not @device.follows_drags }
+  claim if @queued is not none and not @may_catch_up { @queued == @sent?.value }
+  claim if @is_held_back {
+    @queued is not none and not @device.follows_drags and @may_catch_up
+  }
 
 pub fn Link.new(take device: Device) -> Link { Link { device, trail: Trail() } }
 
@@ -63,12 +67,7 @@ pub fn Link.status(self) -> Status {
 
   if @queued is not none { return :pending }
   request = @sent else return :idle
-  match request.stage {
-    :waiting | :contested => :pending
-    :confirmed => :confirmed
-    :failed => :failed
-    :closed => :idle
-  }
+  request.status()
 }
 
 // The value to draw for this device. A confirmed request stays where the user put it, so that a
@@ -100,7 +99,7 @@ pub fn Link.request(edit self, value: Value, now: Duration, is_drag: Bool = fals
   @queued = value
   @is_held_back = is_drag and not @device.follows_drags
   @chosen_at = now
-  @was_caught_up = false
+  @may_catch_up = true
 }
 
 // The user has let go, so a queued value now only waits for its turn.
@@ -141,11 +140,12 @@ pub fn Link.report(edit self, value: Value, now: Duration) {
   @expire(now)
   if @is_offline and @missed_value(value, now) is some(missed) {
     @queued = missed
-    @was_caught_up = true
+    @may_catch_up = false
   }
 
   cause = @trail.explain(@device, value, @reported, now)
   is_progress = @trail.follow(@device, value, cause, now)
+  if cause is :outside and not @is_offline { @give_way(value) }
   if edit @sent is some(request) {
     request.stage = if @device.agrees(value, request.value) {
       stage_on_target(request.stage, cause, @trail.may_leave(@device, value))
@@ -173,8 +173,18 @@ fn Link.missed_value(self, reported: Value, now: Duration) -> Value? {
   request = try @sent
   if @queued is not none or @status() is not :pending | :failed { return none }
   if @device.agrees(reported, request.value) { return none }
-  if @was_caught_up or now - @chosen_at >= @device.catch_up { return none }
+  if not @may_catch_up or now - @chosen_at >= @device.catch_up { return none }
   request.value
+}
+
+// Somebody else has set the device to this value, so no catch-up may undo that, even one that's
+// waiting. A choice that has yet to be sent still stands, and a late answer is no change.
+fn Link.give_way(edit self, value: Value) {
+  request = @sent else return
+  if @queued is not none and @may_catch_up { return }
+  if @device.agrees(value, request.value) { return }
+  @queued = none
+  @may_catch_up = false
 }
 
 // A report of the requested value confirms it, unless it echoes an earlier command with others
@@ -193,8 +203,9 @@ table stage_off_target(stage: Stage, cause: Cause) -> Stage {
   _          | _        => stage
 }
 
+// A failure that's hidden behind a queued value is kept, since a catch-up can be called off.
 pub fn Link.dismiss_failure(edit self) {
-  if edit @sent is some(request) and request.stage is :failed { request.stage = :closed }
+  if @status() is :failed and edit @sent is some(request) { request.stage = :closed }
 }
 
 // Whether the device's last report agrees with this value, and is still to be believed.
@@ -211,6 +222,15 @@ pub fn Link.is_at(self, value: Value) -> Bool {
 fn Link.is_steady(self) -> Bool {
   if @sent is some(request) and request.stage is :confirmed { return true }
   @reported is some(position) and not @trail.may_leave(@device, position)
+}
+
+pub fn Request.status(self) -> Status {
+  match @stage {
+    :waiting | :contested => :pending
+    :confirmed => :confirmed
+    :failed => :failed
+    :closed => :idle
+  }
 }
 
 pub fn Request.is_open(self) -> Bool { @stage is :waiting | :contested }

@@ -57,11 +57,26 @@ spec fn is_caught_up(link: Link, input: Input, now: Duration) -> Bool {
     and link.sent is some(request)
     and not link.device.agrees(reported, request.value)
     and now - link.chosen_at < link.device.catch_up
-    and not link.was_caught_up
+    and link.may_catch_up
 }
+
+// Whether this call says that somebody else has changed the device, since it was sent the newest
+// choice.
+spec fn is_changed(link: Link, input: Input, now: Duration) -> Bool {
+  not link.is_offline
+    and report_in(input, link) is some(reported)
+    and link.sent is some(request)
+    and not has_unsent_choice(link)
+    and not link.device.agrees(reported, request.value)
+    and link.blames_somebody_else(reported, now)
+}
+
+// Any other queued value is a catch-up.
+spec fn has_unsent_choice(link: Link) -> Bool { link.queued is not none and link.may_catch_up }
 
 // The value that's waiting for this device once the call has been taken in, if there is one.
 spec fn owed_to(link: Link, input: Input, now: Duration) -> Value? {
+  if is_changed(link, input, now) { return none }
   if is_caught_up(link, input, now) { link.sent?.value } else { choice_in(input) else link.queued }
 }
 
@@ -217,13 +232,17 @@ spec fn follows_its_request(before: Link, after: Link, input: Input, now: Durati
     }
 }
 
-// Only a choice starts the catch-up time, or allows another catch-up.
+// Only a choice starts the catch-up time, or allows another catch-up. Only a catch-up or somebody
+// else's change rules one out.
 spec fn remembers_the_choice(before: Link, after: Link, input: Input, now: Duration) -> Bool {
   if choice_in(input) is not none {
-    after.chosen_at == now and not after.was_caught_up
+    after.chosen_at == now and after.may_catch_up
   } else {
     after.chosen_at == before.chosen_at
-      and after.was_caught_up == (before.was_caught_up or is_caught_up(before, input, now))
+      and after.may_catch_up
+        == (before.may_catch_up
+          and not is_caught_up(before, input, now)
+          and not is_changed(before, input, now))
   }
 }
 
@@ -288,7 +307,8 @@ spec fn has_the_right_status(
     }
   }
 
-  match before.status() {
+  // If a waiting catch-up was called off, the request goes on from where it had got to.
+  match request.status() {
     // A request that was dismissed or overtaken never comes back.
     :idle => status is :idle
     :failed => status
@@ -338,10 +358,10 @@ spec fn is_dismissed(before: Link, after: Link) -> Bool {
     and after.contact == before.contact
     and after.is_offline == before.is_offline
     and after.chosen_at == before.chosen_at
-    and after.was_caught_up == before.was_caught_up
+    and after.may_catch_up == before.may_catch_up
     and after.queued == before.queued
     and after.is_held_back == before.is_held_back
-    and if before.sent is some(request) and request.stage is :failed {
+    and if before.status() is :failed and before.sent is some(request) {
       after.sent == Request { ..request, stage: :closed }
     } else {
       after.sent == before.sent
@@ -355,7 +375,7 @@ spec fn is_let_go(before: Link, after: Link) -> Bool {
     and after.contact == before.contact
     and after.is_offline == before.is_offline
     and after.chosen_at == before.chosen_at
-    and after.was_caught_up == before.was_caught_up
+    and after.may_catch_up == before.may_catch_up
     and after.queued == before.queued
     and not after.is_held_back
     and after.sent == before.sent
@@ -374,7 +394,7 @@ spec fn is_requested(
     and after.contact == before.contact
     and after.is_offline == before.is_offline
     and after.chosen_at == now
-    and not after.was_caught_up
+    and after.may_catch_up
     and after.queued == value
     and after.is_held_back == (is_drag and not before.device.follows_drags)
     and after.sent == before.sent
@@ -410,6 +430,6 @@ spec fn is_fresh(
         and link.sent is none
         and link.contact is :unheard
         and not link.is_offline
-        and not link.was_caught_up
+        and link.may_catch_up
     }
 }

@@ -81,8 +81,12 @@ fn is_only_retried_once_and_in_time(
       control.links[which].status() is :idle
     }
 
-    invariant not control.links[which].was_caught_up or (was_back_in_time and device.catch_up > 0s)
-    invariant 0 <= times_sent <= commands_so_far(control.links[which])
+    invariant control.links[which].may_catch_up
+      or control.links[which].queued is none
+      or (was_back_in_time and device.catch_up > 0s)
+    invariant times_sent >= 0
+    invariant times_sent
+      <= commands_so_far(control.links[which], was_back_in_time and device.catch_up > 0s)
 
     held_at = if control.is_held() { control.value() } else { none }
     update = make_call(edit control, call, now) catch _ { continue }
@@ -107,9 +111,10 @@ fn is_only_retried_once_and_in_time(
   true
 }
 
-// How many commands the newest choice has led to.
-spec fn commands_so_far(link: Link) -> Int {
-  (if link.was_caught_up { 2 } else { 1 }) - (if link.queued is none { 0 } else { 1 })
+// How many commands the newest choice can have led to.
+spec fn commands_so_far(link: Link, was_back_in_time: Bool) -> Int {
+  (if was_back_in_time and not link.may_catch_up { 2 } else { 1 })
+    - (if link.queued is none { 0 } else { 1 })
 }
 
 // However long the session, once a device has been sent the user's newest value, and somebody else
@@ -135,9 +140,9 @@ fn never_undoes_a_change(
     invariant sent is none or control.links[which].sent?.value == sent
     invariant sent is none
       or control.links[which].queued is none
-      or control.links[which].was_caught_up
+      or not control.links[which].may_catch_up
     invariant not was_changed
-      or (control.links[which].queued is none and control.links[which].was_caught_up)
+      or (control.links[which].queued is none and not control.links[which].may_catch_up)
 
     spec before = control
     held_at = if control.is_held() { control.value() } else { none }

@@ -204,16 +204,21 @@ export fn Control.let_go(edit self, now: Duration) -> Update {
 // device's tolerance, counts as that end. An offline device is then back, and may be caught up.
 export fn Control.report(edit self, device: Str, value: Int, now: Duration) -> Update
     fails InputError {
+  spec input = Input.report(device, nearest_in_range(old self, value))
+
   claim succeeds == any link in old @links {
     link.device.id == device and may_report(link.device, value, @low, @high)
   }
 
-  claim if succeeds {
-    keeps_the_rules(old self, self, :report(device, nearest_in_range(old self, value)), now, result)
-  }
+  claim if succeeds { keeps_the_rules(old self, self, input, now, result) }
 
+  // A report can call off a catch-up, but never a choice that has yet to be sent.
   claim if succeeds {
-    loses_nothing(old @links, @links, result.commands)
+    every i, link in old @links {
+      if link.queued is some(queued) and not is_changed(link, input, latest_time(old self, now)) {
+        is_sent_or_queued(queued, @links[i], result.commands)
+      }
+    }
   } else {
     identical(self, old self)
   }
