@@ -1086,3 +1086,31 @@ test "a late answer is nobody else's change, so it calls off no catch-up that's 
   _ = dimmer.report("lamp", 80, 7s)
   expect dimmer.tick(11s).sends([80])
 }
+
+test "dismissing one lamp's failure leaves an offline one its failure and its catch-up" {
+  var group = two_lamps(50, 50)
+  _ = group.mark_offline("b", 500ms)
+  expect group.release(0, 1s).sends([0, 0])
+  expect group.tick(4s).shows(50, :failed)
+  expect group.dismiss_failure(5s).shows(50, :idle)
+  expect group.members().map(member => member.status) == [:idle, :failed]
+
+  var late = copy group, obedient = copy group
+  back = group.report("b", 100, 9s)
+  expect back.commands == [Command { device: "b", value: 0 }]
+  expect back.shows(25, :pending) and back.is_mixed and back.wake_at == 12s
+
+  too_late = late.report("b", 100, 31s)
+  expect too_late.sends([]) and too_late.shows(75, :failed) and too_late.is_mixed
+  expect obedient.report("b", 0, 31s).shows(25, :idle)
+}
+
+test "dismissing clears every failure if every lamp is offline" {
+  var group = two_lamps(50, 50)
+  _ = group.release(0, 1s)
+  _ = group.mark_offline("a", 2s)
+  _ = group.mark_offline("b", 4s)
+  expect group.dismiss_failure(5s).shows(50, :idle)
+  expect group.members().all(member => member.status is :idle)
+  expect group.report("b", 100, 9s).sends([])
+}
