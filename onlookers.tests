@@ -131,8 +131,10 @@ fn Onlooker.act(edit self, step: Step) -> Update {
     }
     :let_go => @control.let_go(@now)
     :dismiss => {
+      are_all_offline = @records.all(record => record.is_offline)
       for index, member in @control.members() {
-        if member.status is :failed { @records[index].was_dismissed = true }
+        counts = are_all_offline or not member.is_offline
+        if member.status is :failed and counts { @records[index].was_dismissed = true }
       }
 
       @control.dismiss_failure(@now)

@@ -249,6 +249,29 @@ fn is_fair_to_offline_devices(edit control: Control, call: Call, now: Duration) 
   }
 }
 
+// While the control has an online device, it doesn't show an offline one's failure. So that outlasts
+// any call but a new choice or the device's own report, and its catch-up isn't lost either.
+fn never_loses_an_unseen_failure(
+  edit control: Control,
+  which: Size,
+  call: Call,
+  now: Duration,
+) -> Bool {
+  claim result
+
+  before = control.links.get(which) else return true
+  is_unseen = before.is_offline and before.status() is :failed
+    and control.links.any(other => not other.is_offline)
+  if not is_unseen or call is :drag(_) | :release(_) | :toggle { return true }
+  if call is :report(id, _) and id == before.device.id { return true }
+
+  _ = make_call(edit control, call, now) catch _ { return true }
+  after = control.links[which]
+  control.members()[which].status is :failed
+    and after.may_catch_up == before.may_catch_up
+    and after.chosen_at == before.chosen_at
+}
+
 // While a device is online, nothing about the offline ones makes a difference to the value or the
 // status of a control that isn't held.
 pub proof fn gives_offline_devices_no_share(one: Control, other: Control) {
