@@ -45,7 +45,6 @@
 - A catch-up that's waiting for its spacing is sent even if the catch-up time runs out, the device reports the value or goes offline again, or I dismiss a failure. If somebody else's change calls it off, the request goes on from where it had got to, and so may show as failed at once.
 - A device's first report ever counts as somebody else's change, and calls off its catch-up, if it's online, the report doesn't agree, and no recent command explains it. So does a step of our own fade that comes too late to be recognized.
 - A report that brings a device back while a value is waiting for it doesn't use up the catch-up for that choice.
-- `dismiss_failure` clears an offline device's failure too, and so calls off its catch-up, even if the control wasn't showing that failure.
 - A value that goes out in the call which says that its device is offline is pending, even if the device's last report agrees.
 - A control has no value until a device reports or the user chooses one. A group's blend leaves out devices that have none. So if no online device has a value, the control has none, whatever the offline ones reported.
 - A toggle goes to the low end from anywhere above it, and otherwise to the high end. It goes by what's drawn, failed devices that count included, since a lamp that only lost its "off" needs another.

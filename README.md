@@ -44,7 +44,7 @@ For JavaScript, build with `stet build steady.stet --lib js -o dist/js`. Names a
 | `report(device, value, now)` | A device says what its value is. |
 | `mark_offline(device, now)` | The hub says that a device is gone. |
 | `tick(now)` | The timer fires. |
-| `dismiss_failure(now)` | The user has seen the failure. |
+| `dismiss_failure(now)` | The user has seen the failure. This only clears those of devices that [count](#offline-devices). |
 | `members()` | Gives each device's last report, its own status and `is_offline`, to say which one failed or is gone. |
 
 A value outside the range, or an unknown device, is refused and changes nothing. But a report that's past an end by no more than its device's tolerance counts as a report of that end, in `members` too. So a lamp that rounds 255 to 260 has obeyed.
@@ -98,7 +98,9 @@ When a report brings a device back, it's **caught up** if all of these are so:
 - It hasn't been caught up for this choice already.
 - It hasn't reported somebody else's change since it was first sent this value. That counts even after a failure or during a hold, and changes are told from echoes and fades as usual. A report that brings the device back, repeats its last or agrees with the request is no such change.
 
-The newest value then goes to that device alone, once its spacing allows, unless a newer choice replaces it or the device reports such a change first. The device is pending from that report on, and the command gets a full timeout. Otherwise the report is judged like any other, and the device counts again, failure and all. So `dismiss_failure` calls off a failed device's catch-up, and a lamp that obeyed, lost power and came back at full is left there. Nothing else is ever retried.
+The newest value then goes to that device alone, once its spacing allows, unless a newer choice replaces it or the device reports such a change first. The device is pending from that report on, and the command gets a full timeout. Otherwise the report is judged like any other, and the device counts again, failure and all. So a lamp that obeyed, lost power and came back at full is left there. Nothing else is ever retried.
+
+While any device is online, `dismiss_failure` leaves an offline one its failure and its catch-up. If it comes back and isn't caught up, that failure shows, unless its report agrees. If every device is offline, dismissing clears all their failures, and so calls off those catch-ups.
 
 ## What's proved
 These are proved of every call, in any state and for a group of any size. [rules.stet](rules.stet) has the exact terms. A **choice** is a release, a toggle, or a drag to anywhere but where the control is already held. So a drag to 40 and a release at 40 are two choices, and may be two commands. A value is **queued** while it waits to be sent.
@@ -107,7 +109,7 @@ These are proved of every call, in any state and for a group of any size. [rules
 - **Sending.** A call sends each queued value whose device has had its spacing, unless it's held back. It sends that once, and nothing else. Only a choice or a catch-up queues a value, and a device is pending while it has one.
 - **Holding back.** A value that a drag chooses is held back from each device that doesn't follow drags, until the next `release`, `toggle` or `let_go`. The device counts as that value meanwhile. Nothing else is ever held back.
 - **Deadlines.** Each command gets a deadline one timeout later. Only that device's reports can move it, each to one timeout after the report. A request doesn't fail before its deadline, or stay pending after it.
-- **Failing.** If the deadline comes with the device elsewhere, silent or out of date, the device is marked as failed, and so is the control if the device counts. The device stays failed until a new request, a catch-up, a report that agrees, or `dismiss_failure`, which clears every failed device. An idle device stays idle until a new request.
+- **Failing.** If the deadline comes with the device elsewhere, silent or out of date, the device is marked as failed, and so is the control if the device counts. The device stays failed until a new request, a catch-up, a report that agrees, or `dismiss_failure`, which clears just the failed devices that count. An idle device stays idle until a new request.
 - **Confirming.** A device is only confirmed while its last report is within its tolerance of the request, and only failed while it isn't or the device is silent. That report may be from before the request.
 - **Out of date.** A report goes out of date just when its device is sent a value that it doesn't agree with. Only that device's next accepted report ends that, and until then the device is never confirmed.
 - **Silence.** A device goes silent just when it goes offline, or a deadline comes with the device elsewhere or out of date, and no report since its command. Only its own accepted report ends that. A silent device is never confirmed.
@@ -127,6 +129,7 @@ These rules are also proved, mostly of whole sessions, in [sessions.stet](sessio
 - A device that doesn't follow drags is only sent the last value that the user let go at, and nothing from a drag's first move to its end. Letting go includes `let_go`, so a lost pointer sends the value that the drag had reached.
 - A device is only pending with no `wake_at` if it doesn't follow drags and the control is still held.
 - The control is never `confirmed` while a device is offline, or `partial` while none is. While a device is online, the control only fails if an online one has, and if it isn't held, the offline ones' last reports and requests make no difference to its value or status.
+- While a device is online, an offline one that has failed stays failed, with its catch-up untouched, until a new choice or its own report.
 - Once a device has gone offline, failed with no report since its command, or been sent a value that its last report doesn't agree with, neither it nor the control is confirmed until it reports.
 - If the next call after a release is a report within its device's tolerance of that value, even past an end of the range, it's accepted and agrees with the request. The device is then pending or confirmed.
 - After a release, a caller who only ticks at each `wake_at` sends the value to every device, and nothing is pending after at most two ticks for each device. If no report comes, and a device is elsewhere or was already silent, that device has then failed, and so has the control if the device counts.

@@ -55,9 +55,9 @@ pub fn counted_values(links: [Link]) -> List<Value> {
 }
 
 // While any device is online, only the online ones count toward what the control shows.
-fn counts(link: Link, all_offline: Bool) -> Bool { all_offline or not link.is_offline }
+pub fn counts(link: Link, all_offline: Bool) -> Bool { all_offline or not link.is_offline }
 
-fn are_all_offline(links: [Link]) -> Bool { links.all(link => link.is_offline) }
+pub fn are_all_offline(links: [Link]) -> Bool { links.all(link => link.is_offline) }
 
 fn average(values: [Value]) -> Value? {
   claim (result is none) == values.is_empty()

@@ -24,7 +24,9 @@ spec fn keeps_the_rules(
   after.clock == time
     and sends_just_what_is_due(before.links, after.links, input, update.commands, time)
     and has_one_for_each_device(update.commands)
-    and (every i, link in before.links { follows_its_request(link, after.links[i], input, time) })
+    and (every i, link in before.links {
+      follows_its_request(link, after.links[i], input_for(link, before.links, input), time)
+    })
     and wakes_in_time(after.links, update.wake_at, time)
     and update.value == after.value()
     and is_in_range(update.value, after.low, after.high)
@@ -34,6 +36,11 @@ spec fn keeps_the_rules(
     and update.is_mixed == groups.values_differ(after.links)
     and update.offline_count == after.links.count(link => link.is_offline)
     and (choice_in(input) is none or update.value == choice_in(input))
+}
+
+// A dismissal only reaches the devices that count.
+spec fn input_for(link: Link, all: [Link], input: Input) -> Input {
+  if input is :dismissal and not groups.is_counted(link, all) { :nothing } else { input }
 }
 
 spec fn choice_in(input: Input) -> Value? {
@@ -351,8 +358,8 @@ spec fn due_at(link: Link) -> Duration? {
 // Durations stop at about 36,000 years.
 spec fn is_end_of_time(now: Duration) -> Bool { now + 1us == now }
 
-// A dismissal closes a failed request, and touches nothing else.
-spec fn is_dismissed(before: Link, after: Link) -> Bool {
+// A dismissal closes the failed request of a device that counts, and touches nothing else.
+spec fn is_dismissed(before: Link, after: Link, counts: Bool) -> Bool {
   after.device == before.device
     and after.reported == before.reported
     and after.contact == before.contact
@@ -361,7 +368,7 @@ spec fn is_dismissed(before: Link, after: Link) -> Bool {
     and after.may_catch_up == before.may_catch_up
     and after.queued == before.queued
     and after.is_held_back == before.is_held_back
-    and if before.status() is :failed and before.sent is some(request) {
+    and if counts and before.status() is :failed and before.sent is some(request) {
       after.sent == Request { ..request, stage: :closed }
     } else {
       after.sent == before.sent

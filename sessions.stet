@@ -249,8 +249,9 @@ fn is_fair_to_offline_devices(edit control: Control, call: Call, now: Duration) 
   }
 }
 
-// While the control has an online device, it doesn't show an offline one's failure. So that outlasts
-// any call but a new choice or the device's own report, and its catch-up isn't lost either.
+// While the control has an online device, it doesn't show an offline one's failure. So that
+// outlasts any call but a new choice or the device's own report, and its catch-up isn't lost
+// either.
 fn never_loses_an_unseen_failure(
   edit control: Control,
   which: Size,
@@ -260,7 +261,8 @@ fn never_loses_an_unseen_failure(
   claim result
 
   before = control.links.get(which) else return true
-  is_unseen = before.is_offline and before.status() is :failed
+  is_unseen = before.is_offline
+    and before.status() is :failed
     and control.links.any(other => not other.is_offline)
   if not is_unseen or call is :drag(_) | :release(_) | :toggle { return true }
   if call is :report(id, _) and id == before.device.id { return true }

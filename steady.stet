@@ -255,16 +255,26 @@ export fn Control.mark_offline(edit self, device: Str, now: Duration) -> Update 
 }
 
 // Clears a failure that the user has seen. A new request or a late confirmation clears it too.
+// While any device is online, an offline one keeps its failure and its catch-up.
 export fn Control.dismiss_failure(edit self, now: Duration) -> Update {
   claim keeps_the_rules(old self, self, :dismissal, now, result)
   claim loses_nothing(old @links, @links, result.commands)
   claim if (old self).is_held() { result.value == (old self).value() }
   claim every i, before in old @links {
-    if before.status() is :failed { @links[i].status() is :idle }
+    if before.status() is :failed {
+      @links[i].status() == if groups.is_counted(before, old @links) { :idle } else { :failed }
+    }
   }
 
-  for edit link in @links { link.dismiss_failure() }
-  prove every i, before in old @links { is_dismissed(before, @links[i]) }
+  all_offline = groups.are_all_offline(@links)
+  for edit link in @links {
+    if groups.counts(link, all_offline) { link.dismiss_failure() }
+  }
+
+  prove every i, before in old @links {
+    is_dismissed(before, @links[i], groups.is_counted(before, old @links))
+  }
+
   @tick(now)
 }
 

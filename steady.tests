@@ -597,7 +597,7 @@ test "a lamp is caught up once for each choice" {
   expect dimmer.report("lamp", 50, 13s).sends([80])
 }
 
-test "dismissing a failure calls off its catch-up, even if the control wasn't showing it" {
+test "dismissing a failure calls off its catch-up, unless the control wasn't showing it" {
   var dimmer = dimmer_that_missed_80()
   _ = dimmer.dismiss_failure(5s)
   back = dimmer.report("lamp", 50, 6s)
@@ -605,7 +605,7 @@ test "dismissing a failure calls off its catch-up, even if the control wasn't sh
 
   var group = group_without_b()
   expect group.dismiss_failure(5s).shows(20, :partial)
-  expect group.report("b", 100, 6s).sends([])
+  expect group.report("b", 100, 6s).sends([20])
 }
 
 // A lamp with a spacing of 1 s, whose catch-up to 80 is waiting until 2 s.
