@@ -1,11 +1,11 @@
 # Notes
 
 ## Open questions
-- Should `let_go` send the dragged value to a device that doesn't follow drags? The ticket names only a release and a toggle, but rule 2 says that the value I let go at goes to every device. So it's sent, and I read rule 12 as covering the values on the way there. A pointer that's lost in the middle of a drag therefore moves a blind to where it was lost. The other way is to drop the value, which would leave a group's blinds apart from its lamps, and lose a released value that the drag had replaced.
+None.
 
 ## Rules that must always hold
 1. No report moves a control while I'm holding it.
-2. The value that I let go at is always sent, to every device, unless I choose a newer one first.
+2. The value that I let go at is always sent, to every device, unless I choose a newer one first. A value that's waiting never expires, whatever the catch-up time. Letting go with `let_go` sends the last value that I dragged to.
 3. If a device that counts never confirms my request, the control goes back to what the device last reported, and says that it failed. While any device is online, only the online ones count. Otherwise they all do.
 4. A device is only sent values that I chose, and never faster than it can take them.
 5. Echoes of my own commands, and the fades between them, don't move the control or hide a lost request, even if the device rounds. Somebody else's change does. The exception is a request that somebody overtook after its confirmation: if its command lands later, the control follows the device back, fade and all. And once a confirmed device has gone offline, its request is over, so the control follows whatever it reports next, even a late echo.

@@ -55,7 +55,7 @@ A value outside the range, or an unknown device, is refused and changes nothing.
 | `timeout` | 3 s | How long an answer, or the next step of a fade, may take. Make it longer than the round trip plus the gap between two steps, or plus two gaps if you poll a device that's moving. If it can round past the range, add the time that it takes to fade back in. |
 | `tolerance` | 0 | How far it may round. For steps of 10, that's 5 if it takes the nearest, and 9 if it rounds up or down. |
 | `reports_out_of_order` | false | Whether a fade's steps can follow the report of its end, as when a lamp announces its target first. |
-| `catch_up` | 30 s | How soon after a choice it has to come back online, to be sent that value again. **Use 0, which means never, where a late command is unsafe,** as for a door or a heater. |
+| `catch_up` | 30 s | How soon after a choice it has to come back online, to be sent that value again. 0 means never. **That only stops catch-ups, and not every [late command](#late-commands).** |
 | `follows_drags` | true | Whether it's sent values during a drag, as suits a lamp that you watch as it dims. Use false for a blind, whose motor would start and stop with each one, or a thermostat, which takes each as a real setting. See [below](#devices-that-dont-follow-drags). |
 
 With several devices, each request goes to all of them, each at its own pace. When they differ, `is_mixed` is true and the value is their `:average` (a slider's default), `:highest` (a switch's) or `:lowest`.
@@ -101,6 +101,9 @@ When a report brings a device back, it's **caught up** if all of these are so:
 The newest value then goes to that device alone, once its spacing allows, unless a newer choice replaces it or the device reports such a change first. The device is pending from that report on, and the command gets a full timeout. Otherwise the report is judged like any other, and the device counts again, failure and all. So a lamp that obeyed, lost power and came back at full is left there. Nothing else is ever retried.
 
 While any device is online, `dismiss_failure` leaves an offline one its failure and its catch-up. If it comes back and isn't caught up, that failure shows, unless its report agrees. If every device is offline, dismissing clears all their failures, and so calls off those catch-ups.
+
+## Late commands
+The value that the user lets go at is always sent, so **a waiting value never expires,** even with a `catch_up` of 0. If your app sleeps while a value waits for its spacing, a tick eight hours later sends it. So does `let_go` an hour into a blind's drag. Where a late command is unsafe, as for a door or a heater, it's up to your app not to send it.
 
 ## What's proved
 These are proved of every call, in any state and for a group of any size. [rules.stet](rules.stet) has the exact terms. A **choice** is a release, a toggle, or a drag to anywhere but where the control is already held. So a drag to 40 and a release at 40 are two choices, and may be two commands. A value is **queued** while it waits to be sent.

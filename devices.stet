@@ -21,7 +21,8 @@ pub data Device {
   // target first. An outside change to such a value is then only shown after the timeout.
   reports_out_of_order: Bool = false,
   // If it comes back online sooner than this after the user's choice, and has missed that value,
-  // it's sent it once more. Use 0 where a late command is unsafe, as for a door or a heater.
+  // it's sent it once more. 0 means never. That only stops catch-ups: a value that's waiting for
+  // its spacing, or for the end of a drag, is still sent however late.
   catch_up: Duration = 30s,
   // Whether it's sent values during a drag. Clear this where each command has a cost, as for a
   // blind or a thermostat. It's then only sent the value that the user lets go at.

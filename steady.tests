@@ -1114,3 +1114,15 @@ test "dismissing clears every failure if every lamp is offline" {
   expect group.members().all(member => member.status is :idle)
   expect group.report("b", 100, 9s).sends([])
 }
+
+test "a waiting value never expires, even with a catch-up time of 0" {
+  var heater = on_off([Device { id: "heater", catch_up: 0s }])
+  _ = heater.report("heater", 1, 0s)
+  expect heater.toggle(1s).sends([0])
+  expect heater.toggle(1100ms).sends([])
+  expect heater.tick(8h).sends([1])
+
+  var blind = slider(0, 100, [Device { id: "blind", catch_up: 0s, follows_drags: false }])
+  expect blind.drag(90, 1s).holds_back(90)
+  expect blind.let_go(1h).sends([90])
+}
