@@ -8,7 +8,7 @@ None.
 2. The value that I let go at is always sent, to every device, unless I choose a newer one first. A value that's waiting never expires, whatever the catch-up time. Letting go with `let_go` sends the last value that I dragged to.
 3. If a device that counts never confirms my request, the control goes back to what the device last reported, and says that it failed. While any device is online, only the online ones count. Otherwise they all do.
 4. A device is only sent values that I chose, and never faster than it can take them.
-5. Echoes of my own commands, and the fades between them, don't move the control or hide a lost request, even if the device rounds. Somebody else's change does. The exception is a request that somebody overtook after its confirmation: if its command lands later, the control follows the device back, fade and all. And once a confirmed device has gone offline, its request is over, so the control follows whatever it reports next, even a late echo.
+5. Echoes of my own commands, and the fades between them, don't move the control or hide a lost request, even if the device rounds. Somebody else's change does move it. The exception is a request that somebody overtook after its confirmation: if its command lands later, the control follows the device back, fade and all. And once a confirmed device has gone offline, its request is over, so the control follows whatever it reports next, even a late echo.
 6. The control doesn't lie to me: once nothing is pending, it shows what the devices that count last reported, give or take their rounding.
 7. A device that has gone silent, as an offline one has, never confirms a request until I hear from it again.
 8. A device that rounds my value past an end of the range, within its tolerance, has obeyed me, and the control never draws a value outside its range.
@@ -21,11 +21,11 @@ None.
 15. A catch-up never undoes a change that the control recognized as somebody else's.
 
 ## Other rules
-- A device goes silent at a command's deadline even if a newer value is waiting for its turn or for the end of a drag, though the control then stays `pending`. A command that's followed by another command before its deadline never fails, so it makes no device silent.
+- A device goes silent at a command's deadline even if a newer value is waiting for its turn or for the end of a drag, though the control then stays `pending`. A command that's followed by another command before its deadline never fails, so it makes no device silent, though it can put the last report out of date.
 - Since a report that's just past an end counts as that end, it confirms any request that the end would. A fade's step from one such value to another counts as a repeat, and earns no more time.
 - An unknown device's report is refused as out of range if it is, and otherwise as unknown.
 - A report is no answer to a command that the same call sends.
-- A report is put down to our own command if it matches a recent one, or lies on the way to one that's unanswered, or that a step of an earlier one's fade may only have seemed to answer. An outside change to such a value is shown when the request times out, and as a failure.
+- A report is put down to our own command if it matches a recent one, or lies on the way to one that's unanswered. That includes a command that only seemed answered, by a step toward an earlier one's rounded value. An outside change to such a value is shown when the request times out, and as a failure.
 - If we send a command within a timeout of somebody else's change, further changes in their direction count as on the way to it too, since they may be the rest of a fade.
 - Any other change is shown at once, unless the control is held or has a value waiting to be sent. A pending request still gets its full time, since its command may be on the way.
 - Once an outside change has been shown during a request, the control follows every report, even a step of our own fade, until one agrees with the request.
