@@ -568,3 +568,15 @@ test "a change shows at once where only a command that the device has finished c
   lamp.report(39, 5150ms)
   expect lamp.shows(39, :idle)
 }
+
+test "a return to an old answer doesn't make the commands since then unfinished again" {
+  var lamp = lamp_at(0, tolerance: 2)
+  values: List<Value> = [40, 90, 39, 42]
+  for turn, value in values {
+    lamp.send([value], from: 500ms * turn)
+    lamp.report(value, 500ms * turn + 100ms)
+  }
+
+  lamp.report(65, 2s)
+  expect lamp.shows(65, :idle)
+}

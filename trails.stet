@@ -96,7 +96,7 @@ pub fn Trail.explain(
   }
 
   cause: Cause = if oldest is some(index) and device.agrees(value, @entries[index].value) {
-    @answer(device, index, value, settling)
+    @answer(device, index, value)
     :echo
   } else if previous == value {
     :echo
@@ -136,8 +136,9 @@ pub fn Trail.follow(
   newest = @entries.size - 1
   for index, edit entry in @entries {
     // A command may only seem answered, by a step toward an earlier one's rounded value.
-    is_followed =
-      index == newest or entry.may_be_underway(device) or entry.may_settle_through(device, position)
+    is_unfinished =
+      entry.may_settle_through(device, position) and not device.agrees(position, entry.value)
+    is_followed = index == newest or entry.may_be_underway(device) or is_unfinished
     is_progress = is_followed and entry.follow(device, position, cause, now)
   }
 
@@ -156,16 +157,15 @@ fn Trail.is_late_echo(self, device: Device, value: Value) -> Bool {
   @entries.any(entry => entry.fate is not :unanswered and entry.is_near_unfinished(device, value))
 }
 
-fn Trail.answer(edit self, device: Device, index: Size, value: Value, settling: Size?) {
+fn Trail.answer(edit self, device: Device, index: Size, value: Value) {
   require index < @entries.size
 
-  // The device may still have to finish the command that it's settling on, and those after it.
+  // The device may still have to finish the commands just before, if they'd explain this too.
   var low = @entries[index].value, high = low
-  for earlier, entry in @entries[..index] {
-    if earlier >= (settling else index) and entry.fate is :answered {
-      low = min(low, entry.value)
-      high = max(high, entry.value)
-    }
+  for entry in reverse @entries[..index] {
+    if not entry.may_settle_through(device, value) { break }
+    low = min(low, entry.value)
+    high = max(high, entry.value)
   }
 
   // Commands in a row that round to the same value may get just one report among them.
