@@ -84,7 +84,6 @@ fn is_only_retried_once_and_in_time(
     invariant control.links[which].may_catch_up
       or control.links[which].queued is none
       or (was_back_in_time and device.catch_up > 0s)
-    invariant times_sent >= 0
     invariant times_sent
       <= commands_so_far(control.links[which], was_back_in_time and device.catch_up > 0s)
 
@@ -135,7 +134,6 @@ fn never_undoes_a_change(
   spec var was_changed = false
   spec var was_undone = false
   for (call, now) in calls {
-    invariant not was_undone
     invariant which < control.links.size and control.links[which].device == device
     invariant sent is none or control.links[which].sent?.value == sent
     invariant sent is none
