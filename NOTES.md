@@ -10,15 +10,11 @@ None.
 4. A device is only sent values that I chose, and never faster than it can take them.
 5. Echoes of my own commands, and the fades between them, don't move the control or hide a lost request, even if the device rounds. Somebody else's change does move it. The exception is a request that somebody overtook after its confirmation: if its command lands later, the control follows the device back, fade and all. And once a confirmed device has gone offline, its request is over, so the control follows whatever it reports next, even a late echo.
 6. The control doesn't lie to me: once nothing is pending, it shows what the devices that count last reported, give or take their rounding.
-7. A device that has gone silent, as an offline one has, never confirms a request until I hear from it again.
+7. An out-of-date report never confirms a request. So once a device has gone offline, been sent a value that its last report doesn't agree with, or failed without answering, it confirms nothing until I hear from it again.
 8. A device that rounds my value past an end of the range, within its tolerance, has obeyed me, and the control never draws a value outside its range.
-9. A device that comes back is only caught up to my newest value, at most once for each choice, and never if it's back too late.
-10. While a device is offline, the control never says `confirmed`. While another is online, the offline one never makes it fail, and has no share in its value once I let go.
-11. If I never say that a device is offline, none is left out or caught up, and the control never says `partial`.
-12. A device that doesn't follow drags is never sent a value that I only dragged past. While the dragged value waits for me to let go, the device is pending and adds nothing to the wake time.
-13. If every device follows drags, no value waits for me to let go, and a pending control always has a wake time.
-14. An out-of-date report never confirms a request.
-15. A catch-up never undoes a change that the control recognized as somebody else's.
+9. Only a device that comes back online is caught up: to my newest value, at most once for each choice, and never if it's back too late. A catch-up never undoes a change that the control recognized as somebody else's.
+10. While a device is offline, the control never says `confirmed`, and while none is, it never says `partial`. While another is online, the offline one never makes it fail, and has no share in its value once I let go.
+11. A device that doesn't follow drags is never sent a value that I only dragged past. While the dragged value waits for me to let go, the device is pending and adds nothing to the wake time. Any other pending device has a wake time.
 
 ## Other rules
 - A device goes silent at a command's deadline even if a newer value is waiting for its turn or for the end of a drag, though the control then stays `pending`. A command that's followed by another command before its deadline never fails, so it makes no device silent, though it can put the last report out of date.
