@@ -1126,3 +1126,122 @@ test "a waiting value never expires, even with a catch-up time of 0" {
   expect blind.drag(90, 1s).holds_back(90)
   expect blind.let_go(1h).sends([90])
 }
+
+test "a slow fade through commands that only seemed answered earns them more time" {
+  var dimmer = slider(0, 100, [Device { id: "lamp", tolerance: 5 }])
+  _ = dimmer.report("lamp", 25, 0s)
+  _ = dimmer.release(35, 1s)
+  _ = dimmer.release(25, 1500ms)
+  _ = dimmer.report("lamp", 30, 1700ms)
+  _ = dimmer.release(45, 2700ms)
+  for (value, now) in [(35, 3200ms), (20, 5900ms)] {
+    update = dimmer.report("lamp", value, now)
+    expect update.shows(45, :pending) and update.wake_at == 6200ms
+  }
+
+  expect dimmer.tick(6200ms).shows(20, :failed)
+}
+
+// A lamp with a spacing of 10 s, which has reached 80 while its catch-up to 80 waits until 11 s.
+fn dimmer_that_beat_its_catch_up() -> Control {
+  var dimmer = slider(0, 100, [Device { id: "lamp", spacing: 10s, tolerance: 2 }])
+  _ = dimmer.mark_offline("lamp", 0s)
+  expect dimmer.release(80, 1s).sends([80])
+  for (value, now) in [(50, 5s), (79, 7s)] {
+    update = dimmer.report("lamp", value, now)
+    expect update.sends([]) and update.shows(80, :pending) and update.wake_at == 11s
+  }
+
+  dimmer
+}
+
+test "a waiting catch-up is sent after a late answer, and is confirmed at once" {
+  var dimmer = dimmer_that_beat_its_catch_up()
+  update = dimmer.tick(11s)
+  expect update.sends([80]) and update.shows(80, :confirmed)
+}
+
+test "somebody's change after a late answer calls off the waiting catch-up, and is no failure" {
+  var dimmer = dimmer_that_beat_its_catch_up()
+  changed = dimmer.report("lamp", 0, 8s)
+  expect changed.shows(0, :idle) and changed.wake_at is none
+  expect dimmer.tick(11s).sends([])
+}
+
+test "a lamp's first report ever calls off its catch-up, unless a recent command explains it" {
+  var late = slider(0, 100, [Device { id: "lamp" }])
+  expect late.release(80, 1s).sends([80])
+  var prompt = copy late
+
+  unheard = late.tick(4s)
+  expect unheard.value is none and unheard.status == :failed
+  _ = late.report("lamp", 10, 6s)
+  _ = late.mark_offline("lamp", 7s)
+  left = late.report("lamp", 10, 9s)
+  expect left.sends([]) and left.shows(10, :failed)
+
+  _ = prompt.report("lamp", 10, 2s)
+  _ = prompt.mark_offline("lamp", 7s)
+  back = prompt.report("lamp", 10, 9s)
+  expect back.sends([80]) and back.shows(80, :pending) and back.wake_at == 12s
+}
+
+test "a refused report leaves a confirmation standing" {
+  var thermostat = slider(100, 300, [Device { id: "thermostat" }])
+  _ = thermostat.report("thermostat", 200, 0s)
+  _ = thermostat.release(210, 1s)
+  _ = thermostat.report("thermostat", 210, 1300ms)
+  expect thermostat.report("thermostat", 50, 9s) fails :out_of_range(50)
+  expect thermostat.tick(10s).shows(210, :confirmed)
+}
+
+test "one time from a clock that's far ahead stalls the control" {
+  var dimmer = slider(0, 100, [Device { id: "lamp" }])
+  _ = dimmer.report("lamp", 0, 5000s)
+  expect dimmer.release(40, 1s).sends([40])
+  expect dimmer.release(60, 2s).sends([])
+  stalled = dimmer.tick(1m)
+  expect stalled.sends([]) and stalled.shows(60, :pending) and stalled.wake_at == 5000s + 200ms
+}
+
+test "one control's catch-up undoes another's newer choice, unless the catch-up time is 0" {
+  catch_up = each(30s, 0s)
+  heater = Device { id: "heater", catch_up }
+  var whole_room = on_off([Device { id: "lamp" }, heater]), own = on_off([heater])
+  _ = whole_room.report("lamp", 0, 0s)
+  _ = whole_room.report("heater", 0, 0s)
+  _ = own.report("heater", 0, 0s)
+  _ = whole_room.mark_offline("heater", 500ms)
+  _ = own.mark_offline("heater", 500ms)
+  _ = whole_room.release(1, 1s)
+  _ = whole_room.report("lamp", 1, 1300ms)
+  _ = own.release(0, 5s)
+
+  off = own.report("heater", 0, 20s)
+  expect off.sends([]) and off.shows(0, :confirmed)
+  back = whole_room.report("heater", 0, 20s)
+  if catch_up > 0s {
+    expect back.commands == [Command { device: "heater", value: 1 }]
+  } else {
+    expect back.sends([]) and back.shows(1, :failed) and back.is_mixed
+  }
+}
+
+test "an echo that was overtaken passes for somebody's change, unless reports may be out of order" {
+  reports_out_of_order = each(false, true)
+  var dimmer = slider(0, 100, [Device { id: "lamp", reports_out_of_order }])
+  _ = dimmer.report("lamp", 0, 0s)
+  _ = dimmer.drag(40, 1s)
+  _ = dimmer.release(40, 1200ms)
+  _ = dimmer.release(80, 1400ms)
+  _ = dimmer.report("lamp", 40, 1500ms)
+  _ = dimmer.report("lamp", 80, 1700ms)
+  overtaken = dimmer.report("lamp", 40, 1800ms)
+  if reports_out_of_order {
+    expect overtaken.shows(80, :pending) and overtaken.wake_at == 4800ms
+    expect dimmer.tick(9s).shows(40, :failed)
+  } else {
+    expect overtaken.shows(40, :idle)
+    expect dimmer.tick(9s).shows(40, :idle)
+  }
+}
