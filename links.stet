@@ -15,7 +15,18 @@ pub type Status = idle | pending | confirmed | failed | partial
 pub type Stage = waiting | contested | confirmed | failed | closed
 
 // A request that has been sent.
-pub data Request { value: Value, stage: Stage, sent_at: Duration, deadline: Duration }
+pub data Request {
+  value: Value,
+  stage: Stage,
+  sent_at: Duration,
+  deadline: Duration,
+  // This is false if it's a catch-up itself, or if somebody else has changed the device since.
+  may_catch_up: Bool,
+}
+
+// The one value that's waiting for its turn to be sent, and why. One that's held back is a choice
+// that has to wait for the user to let go, too.
+pub type Queue = empty | choice(Value) | held_back(Value) | catch_up(Value)
 
 // Whether a device has reported since its last command. It's out of date once it's sent a value
 // that it hadn't last reported, within its tolerance. It's silent once a request fails with no
@@ -25,17 +36,12 @@ pub type Contact = heard | unheard | out_of_date | silent
 pub type Link {
   pub readonly device: Device,
   pub readonly reported: Value? = none,
-  // The newest value that the user chose, while it waits for its turn to be sent.
-  pub readonly queued: Value? = none,
-  // Whether that value has to wait for the user to let go, too.
-  pub readonly is_held_back: Bool = false,
+  pub readonly queue: Queue = :empty,
   pub readonly sent: Request? = none,
   pub readonly contact: Contact = :unheard,
   pub readonly is_offline: Bool = false,
-  // When the user made the newest choice, and whether the device may still be caught up for it. If
-  // not, a queued value is the catch-up itself.
+  // When the user made the newest choice.
   pub readonly chosen_at: Duration = 0s,
-  pub readonly may_catch_up: Bool = true,
   trail: Trail,
 }
   // A request is only confirmed for as long as the device's last report agrees with it, and
@@ -55,17 +61,15 @@ pub type Link {
   claim if @sent is some(request) and request.stage is :failed { @contact is :heard | :silent }
 
   claim if @is_offline { @contact is :silent }
-  claim if @queued is not none and not @may_catch_up { @queued == @sent?.value }
-  claim if @is_held_back {
-    @queued is not none and not @device.follows_drags and @may_catch_up
-  }
+  claim if @queue is :catch_up(value) { value == @sent?.value }
+  claim if @queue is :held_back(_) { not @device.follows_drags }
 
 pub fn Link.new(take device: Device) -> Link { Link { device, trail: Trail() } }
 
 pub fn Link.status(self) -> Status {
   claim result is not :partial
 
-  if @queued is not none { return :pending }
+  if @queue is not :empty { return :pending }
   request = @sent else return :idle
   request.status()
 }
@@ -76,7 +80,7 @@ pub fn Link.shown(self) -> Value? {
   claim if @status() is :failed | :idle { result == @reported }
   claim if @status() is :confirmed { result is some(value) and @is_at(value) }
 
-  if @queued is not none { return @queued }
+  if @queue.value() is some(value) { return value }
   if @sent is some(request) and request.stage is :waiting | :confirmed { return request.value }
   @reported
 }
@@ -84,41 +88,49 @@ pub fn Link.shown(self) -> Value? {
 // When the passing of time will next change something.
 pub fn Link.wake_at(self) -> Duration? {
   claim if @sent is not none {
-    (result is not none) == (@status() is :pending and not @is_held_back)
+    (result is not none) == (@status() is :pending and @queue is not :held_back(_))
   }
 
-  claim if @queued is not none and result is some(time) { @is_ready(time) }
+  claim if @queue is not :empty and result is some(time) { @is_ready(time) }
 
-  if @is_held_back { return none }
+  if @queue is :held_back(_) { return none }
   request = try @sent
-  if @queued is not none { return request.sent_at + @device.spacing }
+  if @queue is not :empty { return request.sent_at + @device.spacing }
   if request.is_open() { request.deadline } else { none }
 }
 
 pub fn Link.request(edit self, value: Value, now: Duration, is_drag: Bool = false) {
-  @queued = value
-  @is_held_back = is_drag and not @device.follows_drags
+  @queue = if is_drag and not @device.follows_drags { :held_back(value) } else { :choice(value) }
   @chosen_at = now
-  @may_catch_up = true
 }
 
 // The user has let go, so a queued value now only waits for its turn.
-pub fn Link.let_go(edit self) { @is_held_back = false }
+pub fn Link.let_go(edit self) {
+  if @queue is :held_back(value) { @queue = :choice(value) }
+}
 
 // Returns the queued value if its turn has come. The caller has to send it.
 pub fn Link.send_due(edit self, now: Duration) -> Value? {
-  claim result
-    == if (old self).is_ready(now) and not old @is_held_back { old @queued } else { none }
+  spec has_its_turn = (old self).is_ready(now) and (old @queue) is not :held_back(_)
 
-  value = try @queued
-  if @is_held_back { return none }
+  claim result == if has_its_turn { (old @queue).value() } else { none }
+
+  value = try @queue.value()
+  if @queue is :held_back(_) { return none }
   if @sent is some(previous) and now < previous.sent_at + @device.spacing { return none }
 
   // A device that's already there may have no change to report.
   stage: Stage = if @is_at(value) and @is_steady() { :confirmed } else { :waiting }
   @trail.add(@device, value, @reported, now)
-  @sent = Request { value, stage, sent_at: now, deadline: now + @device.timeout }
-  @queued = none
+  @sent = Request {
+    value,
+    stage,
+    sent_at: now,
+    deadline: now + @device.timeout,
+    may_catch_up: @queue is :choice(_),
+  }
+
+  @queue = :empty
   if @contact is :heard | :unheard {
     @contact = if @is_at(value) { :unheard } else { :out_of_date }
   }
@@ -138,10 +150,7 @@ pub fn Link.expire(edit self, now: Duration) {
 
 pub fn Link.report(edit self, value: Value, now: Duration) {
   @expire(now)
-  if @is_offline and @missed_value(value, now) is some(missed) {
-    @queued = missed
-    @may_catch_up = false
-  }
+  if @is_offline and @missed_value(value, now) is some(missed) { @queue = :catch_up(missed) }
 
   cause = @trail.explain(@device, value, @reported, now)
   is_progress = @trail.follow(@device, value, cause, now)
@@ -171,20 +180,19 @@ pub fn Link.mark_offline(edit self, now: Duration) {
 // The value to send once more to a device that comes back with this report, if there is one.
 fn Link.missed_value(self, reported: Value, now: Duration) -> Value? {
   request = try @sent
-  if @queued is not none or @status() is not :pending | :failed { return none }
+  if @queue is not :empty or @status() is not :pending | :failed { return none }
   if @device.agrees(reported, request.value) { return none }
-  if not @may_catch_up or now - @chosen_at >= @device.catch_up { return none }
+  if not request.may_catch_up or now - @chosen_at >= @device.catch_up { return none }
   request.value
 }
 
 // Somebody else has set the device to this value, so no catch-up may undo that, even one that's
 // waiting. A choice that has yet to be sent still stands, and a late answer is no change.
 fn Link.give_way(edit self, value: Value) {
-  request = @sent else return
-  if @queued is not none and @may_catch_up { return }
+  edit request = @sent else return
   if @device.agrees(value, request.value) { return }
-  @queued = none
-  @may_catch_up = false
+  request.may_catch_up = false
+  if @queue is :catch_up(_) { @queue = :empty }
 }
 
 // A report of the requested value confirms it, unless it echoes an earlier command with others
@@ -224,6 +232,13 @@ fn Link.is_steady(self) -> Bool {
   @reported is some(position) and not @trail.may_leave(@device, position)
 }
 
+pub fn Queue.value(self) -> Value? {
+  match self {
+    :empty => none
+    :choice(value) | :held_back(value) | :catch_up(value) => value
+  }
+}
+
 pub fn Request.status(self) -> Status {
   match @stage {
     :waiting | :contested => :pending
@@ -251,7 +266,7 @@ pub spec fn Link.blames_somebody_else(self, value: Value, now: Duration) -> Bool
 
 // Whether the newest request has run out of time, with the device not known to be there.
 pub spec fn Link.is_overdue(self, now: Duration) -> Bool {
-  @queued is none
+  @queue is :empty
     and @status() is :pending
     and @sent is some(request)
     and now >= request.deadline

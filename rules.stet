@@ -60,45 +60,45 @@ spec fn is_caught_up(link: Link, input: Input, now: Duration) -> Bool {
   link.is_offline
     and report_in(input, link) is some(reported)
     and link.status() is :pending | :failed
-    and link.queued is none
+    and link.queue is :empty
     and link.sent is some(request)
     and not link.device.agrees(reported, request.value)
     and now - link.chosen_at < link.device.catch_up
-    and link.may_catch_up
+    and request.may_catch_up
 }
 
-// Whether this call says that somebody else has changed the device, since it was sent the newest
-// choice.
+// Whether this call says that somebody else has changed the device, since its last command.
 spec fn is_changed(link: Link, input: Input, now: Duration) -> Bool {
   not link.is_offline
     and report_in(input, link) is some(reported)
     and link.sent is some(request)
-    and not has_unsent_choice(link)
     and not link.device.agrees(reported, request.value)
     and link.blames_somebody_else(reported, now)
 }
 
-// Any other queued value is a catch-up.
-spec fn has_unsent_choice(link: Link) -> Bool { link.queued is not none and link.may_catch_up }
-
-// The value that's waiting for this device once the call has been taken in, if there is one.
-spec fn owed_to(link: Link, input: Input, now: Duration) -> Value? {
-  if is_changed(link, input, now) { return none }
-  if is_caught_up(link, input, now) { link.sent?.value } else { choice_in(input) else link.queued }
+spec fn is_called_off(link: Link, input: Input, now: Duration) -> Bool {
+  link.queue is :catch_up(_) and is_changed(link, input, now)
 }
 
-// Whether the device's value has to wait for the user to let go, once the call has been taken in.
-spec fn waits_for_release(link: Link, input: Input) -> Bool {
+// What's waiting for this device once the call has been taken in, and before anything is sent.
+spec fn owed_to(link: Link, input: Input, now: Duration) -> Queue {
+  if is_called_off(link, input, now) { return :empty }
+  if is_caught_up(link, input, now) and link.sent is some(request) {
+    return :catch_up(request.value)
+  }
+
   match input {
-    :drag(_) => not link.device.follows_drags
-    :release(_) | :let_go => false
-    else => link.is_held_back
+    :drag(value) if not link.device.follows_drags => :held_back(value)
+    :drag(value) | :release(value) => :choice(value)
+    :let_go => if link.queue is :held_back(value) { :choice(value) } else { link.queue }
+    else => link.queue
   }
 }
 
-// Whether a value that's waiting for this device goes out in this call.
-spec fn has_its_turn(link: Link, input: Input, now: Duration) -> Bool {
-  link.is_ready(now) and not waits_for_release(link, input)
+// The value that goes out to this device in this call, if there is one.
+spec fn sent_to(link: Link, input: Input, now: Duration) -> Value? {
+  owed = owed_to(link, input, now)
+  if link.is_ready(now) and owed is not :held_back(_) { owed.value() } else { none }
 }
 
 spec fn latest_time(control: Control, now: Duration) -> Duration {
@@ -140,7 +140,7 @@ spec fn nearest_in_range(control: Control, value: Int) -> Value {
 // These are all the values that a device can give the control to draw.
 spec fn stays_in_range(link: Link, low: Value, high: Value) -> Bool {
   is_in_range(link.reported, low, high)
-    and is_in_range(link.queued, low, high)
+    and is_in_range(link.queue.value(), low, high)
     and is_in_range(link.sent?.value, low, high)
 }
 
@@ -153,14 +153,14 @@ spec fn has_command(commands: [Command], link: Link, value: Int) -> Bool {
 }
 
 spec fn is_sent_or_queued(value: Int, link: Link, commands: [Command]) -> Bool {
-  (link.queued is some(queued) and queued == value) or has_command(commands, link, value)
+  (link.queue.value() is some(queued) and queued == value) or has_command(commands, link, value)
 }
 
 // Each value that was waiting for its turn is either sent now or still waiting.
 spec fn loses_nothing(before: [Link], after: [Link], commands: [Command]) -> Bool {
   after.size == before.size and every i, link in before {
     after[i].device == link.device
-      and if link.queued is some(value) {
+      and if link.queue.value() is some(value) {
         is_sent_or_queued(value, after[i], commands)
       } else {
         true
@@ -181,9 +181,7 @@ spec fn sends_just_what_is_due(
     and (every i, link in before { takes_its_turn(link, after[i], input, commands, now) })
     and every command in commands {
       any link in before {
-        link.device.id == command.device
-          and owed_to(link, input, now) == command.value
-          and has_its_turn(link, input, now)
+        link.device.id == command.device and sent_to(link, input, now) == command.value
       }
     }
 }
@@ -195,11 +193,10 @@ spec fn takes_its_turn(
   commands: [Command],
   now: Duration,
 ) -> Bool {
-  newest = owed_to(before, input, now)
-  if newest is some(value) and has_its_turn(before, input, now) {
-    has_command(commands, before, value) and after.queued is none and after.last_sent_at() == now
+  if sent_to(before, input, now) is some(value) {
+    has_command(commands, before, value) and after.queue is :empty and after.last_sent_at() == now
   } else {
-    after.queued == newest and after.last_sent_at() == before.last_sent_at()
+    after.queue == owed_to(before, input, now) and after.last_sent_at() == before.last_sent_at()
   }
 }
 
@@ -218,15 +215,13 @@ spec fn has_one_for_each_device(commands: [Command]) -> Bool {
 // What one call does to one device's request.
 spec fn follows_its_request(before: Link, after: Link, input: Input, now: Duration) -> Bool {
   heard = report_in(input, before)
-  newest = owed_to(before, input, now)
-  is_sent = newest is not none and has_its_turn(before, input, now)
+  sent = sent_to(before, input, now)
   after.reported == (heard else before.reported)
-    and after.contact == contact_after(before, input, if is_sent { newest } else { none }, now)
-    and after.is_held_back == waits_for_release(before, input)
+    and after.contact == contact_after(before, input, sent, now)
     and after.is_offline == (goes_offline(input, before) or (before.is_offline and heard is none))
     and remembers_the_choice(before, after, input, now)
-    and if newest is some(value) {
-      after.shown() == value and (not is_sent or has_just_sent(after, value, now))
+    and if owed_to(before, input, now).value() is some(value) {
+      after.shown() == value and (sent is none or has_just_sent(after, value, now))
     } else if before.sent is some(request) {
       keeps_its_deadline(request, after, heard, now)
         and has_the_right_status(before, request, after, input, now)
@@ -239,19 +234,19 @@ spec fn follows_its_request(before: Link, after: Link, input: Input, now: Durati
     }
 }
 
-// Only a choice starts the catch-up time, or allows another catch-up. Only a catch-up or somebody
-// else's change rules one out.
+// Only a choice starts the catch-up time, and only its command allows a catch-up. That's used up
+// when the catch-up is sent, and nothing else but somebody else's change rules it out.
 spec fn remembers_the_choice(before: Link, after: Link, input: Input, now: Duration) -> Bool {
-  if choice_in(input) is not none {
-    after.chosen_at == now and after.may_catch_up
-  } else {
-    after.chosen_at == before.chosen_at
-      and after.may_catch_up
-        == (before.may_catch_up
-          and not is_caught_up(before, input, now)
-          and not is_changed(before, input, now))
-  }
+  after.chosen_at == (if choice_in(input) is none { before.chosen_at } else { now })
+    and may_catch_up(after)
+      == if sent_to(before, input, now) is none {
+        may_catch_up(before) and not is_changed(before, input, now)
+      } else {
+        owed_to(before, input, now) is :choice(_)
+      }
 }
+
+spec fn may_catch_up(link: Link) -> Bool { link.sent is some(request) and request.may_catch_up }
 
 // A device goes silent just when it goes offline, or a request runs out of time with no report
 // since its command, and no earlier one that's up to date and agrees. A report goes out of date
@@ -348,11 +343,13 @@ spec fn wakes_in_time(all: [Link], wake_at: Duration?, now: Duration) -> Bool {
   }
 }
 
-spec fn needs_a_wake(link: Link) -> Bool { link.status() is :pending and not link.is_held_back }
+spec fn needs_a_wake(link: Link) -> Bool {
+  link.status() is :pending and link.queue is not :held_back(_)
+}
 
 spec fn due_at(link: Link) -> Duration? {
   request = try link.sent
-  if link.queued is none { request.deadline } else { request.sent_at + link.device.spacing }
+  if link.queue is :empty { request.deadline } else { request.sent_at + link.device.spacing }
 }
 
 // Durations stop at about 36,000 years.
@@ -365,9 +362,7 @@ spec fn is_dismissed(before: Link, after: Link, counts: Bool) -> Bool {
     and after.contact == before.contact
     and after.is_offline == before.is_offline
     and after.chosen_at == before.chosen_at
-    and after.may_catch_up == before.may_catch_up
-    and after.queued == before.queued
-    and after.is_held_back == before.is_held_back
+    and after.queue == before.queue
     and if counts and before.status() is :failed and before.sent is some(request) {
       after.sent == Request { ..request, stage: :closed }
     } else {
@@ -382,9 +377,8 @@ spec fn is_let_go(before: Link, after: Link) -> Bool {
     and after.contact == before.contact
     and after.is_offline == before.is_offline
     and after.chosen_at == before.chosen_at
-    and after.may_catch_up == before.may_catch_up
-    and after.queued == before.queued
-    and not after.is_held_back
+    and after.queue
+      == (if before.queue is :held_back(value) { :choice(value) } else { before.queue })
     and after.sent == before.sent
 }
 
@@ -401,9 +395,12 @@ spec fn is_requested(
     and after.contact == before.contact
     and after.is_offline == before.is_offline
     and after.chosen_at == now
-    and after.may_catch_up
-    and after.queued == value
-    and after.is_held_back == (is_drag and not before.device.follows_drags)
+    and after.queue
+      == (if is_drag and not before.device.follows_drags {
+        :held_back(value)
+      } else {
+        :choice(value)
+      })
     and after.sent == before.sent
 }
 
@@ -433,10 +430,9 @@ spec fn is_fresh(
     and every i, link in control.links {
       link.device == members[i]
         and link.reported is none
-        and link.queued is none
+        and link.queue is :empty
         and link.sent is none
         and link.contact is :unheard
         and not link.is_offline
-        and link.may_catch_up
     }
 }

@@ -33,7 +33,7 @@ fn is_never_flooded_or_misled(
     invariant control.clock == clock and which < control.links.size
     invariant control.links[which].device == device
       and control.links[which].last_sent_at() == sent_at
-    invariant (control.links[which].queued else control.links[which].sent?.value) == chosen
+    invariant (control.links[which].queue.value() else control.links[which].sent?.value) == chosen
 
     spec before = control.links[which]
     held_at = if control.is_held() { control.value() } else { none }
@@ -81,8 +81,7 @@ fn is_only_retried_once_and_in_time(
       control.links[which].status() is :idle
     }
 
-    invariant control.links[which].may_catch_up
-      or control.links[which].queued is none
+    invariant control.links[which].queue is not :catch_up(_)
       or (was_back_in_time and device.catch_up > 0s)
     invariant times_sent
       <= commands_so_far(control.links[which], was_back_in_time and device.catch_up > 0s)
@@ -112,8 +111,11 @@ fn is_only_retried_once_and_in_time(
 
 // How many commands the newest choice can have led to.
 spec fn commands_so_far(link: Link, was_back_in_time: Bool) -> Int {
-  (if was_back_in_time and not link.may_catch_up { 2 } else { 1 })
-    - (if link.queued is none { 0 } else { 1 })
+  match link.queue {
+    :choice(_) | :held_back(_) => 0
+    :catch_up(_) => 1
+    :empty => if was_back_in_time and not may_catch_up(link) { 2 } else { 1 }
+  }
 }
 
 // However long the session, once a device has been sent the user's newest value, and somebody else
@@ -136,11 +138,9 @@ fn never_undoes_a_change(
   for (call, now) in calls {
     invariant which < control.links.size and control.links[which].device == device
     invariant sent is none or control.links[which].sent?.value == sent
-    invariant sent is none
-      or control.links[which].queued is none
-      or not control.links[which].may_catch_up
+    invariant sent is none or control.links[which].queue is :empty | :catch_up(_)
     invariant not was_changed
-      or (control.links[which].queued is none and not control.links[which].may_catch_up)
+      or (control.links[which].queue is :empty and not may_catch_up(control.links[which]))
 
     spec before = control
     held_at = if control.is_held() { control.value() } else { none }
@@ -196,11 +196,11 @@ fn is_never_sent_a_passing_value(
   var is_dragging = false, let_go_at: Value? = none
   for (call, now) in calls {
     invariant which < control.links.size and control.links[which].device == device
-    invariant control.links[which].is_held_back == is_dragging
+    invariant (control.links[which].queue is :held_back(_)) == is_dragging
     invariant if is_dragging {
-      control.links[which].queued == control.value()
+      control.links[which].queue.value() == control.value()
     } else {
-      (control.links[which].queued else control.links[which].sent?.value) == let_go_at
+      (control.links[which].queue.value() else control.links[which].sent?.value) == let_go_at
     }
 
     held_at = if control.is_held() { control.value() } else { none }
@@ -268,7 +268,7 @@ fn never_loses_an_unseen_failure(
   _ = make_call(edit control, call, now) catch _ { return true }
   after = control.links[which]
   control.members()[which].status is :failed
-    and after.may_catch_up == before.may_catch_up
+    and after.sent?.may_catch_up == before.sent?.may_catch_up
     and after.chosen_at == before.chosen_at
 }
 
@@ -456,7 +456,7 @@ fn accepts_any_rounding(
 }
 
 spec fn ticks_left(link: Link) -> Int {
-  if link.queued is not none { 2 } else if link.status() is :pending { 1 } else { 0 }
+  if link.queue is not :empty { 2 } else if link.status() is :pending { 1 } else { 0 }
 }
 
 spec fn total_ticks_left(all: [Link]) -> Int {
@@ -467,7 +467,7 @@ spec fn total_ticks_left(all: [Link]) -> Int {
 }
 
 spec fn is_underway(link: Link, value: Int, was_sent: Bool) -> Bool {
-  if link.queued is some(queued) {
+  if link.queue.value() is some(queued) {
     queued == value
   } else {
     was_sent

@@ -13,7 +13,7 @@ part rules, sessions
 
 import ./devices
 import ./groups
-import ./links { Link, Request }
+import ./links { Link, Queue, Request }
 
 must not panic
 
@@ -95,7 +95,7 @@ pub type Control {
   claim every link in @links { link.device.timeout > 0s }
   claim @low < @high and every link in @links { stays_in_range(link, @low, @high) }
   claim if @grip is :held(value) { is_in_range(value, @low, @high) }
-  claim @grip is :held(_) or every link in @links { not link.is_held_back }
+  claim @grip is :held(_) or every link in @links { link.queue is not :held_back(_) }
   claim every pub method { keeps_its_setup(old self, self) }
 
   // Only a gesture takes hold of the control, moves it in the hand or lets it go.
@@ -215,7 +215,8 @@ export fn Control.report(edit self, device: Str, value: Int, now: Duration) -> U
   // A report can call off a catch-up, but never a choice that has yet to be sent.
   claim if succeeds {
     every i, link in old @links {
-      if link.queued is some(queued) and not is_changed(link, input, latest_time(old self, now)) {
+      if link.queue.value() is some(queued)
+          and not is_called_off(link, input, latest_time(old self, now)) {
         is_sent_or_queued(queued, @links[i], result.commands)
       }
     }
