@@ -28,39 +28,25 @@ pub data Request {
 // that has to wait for the user to let go, too.
 pub type Queue = empty | choice(Value) | held_back(Value) | catch_up(Value)
 
-// Whether a device has reported since its last command. It's out of date once it's sent a value
-// that it hadn't last reported, within its tolerance. It's silent once a request fails with no
-// report since its command, or it goes offline. Either lasts until it next reports.
-pub type Contact = heard | unheard | out_of_date | silent
-
 pub type Link {
   pub readonly device: Device,
   pub readonly reported: Value? = none,
+  // Whether the device may have left that value, since it has gone offline or been sent one that
+  // doesn't agree. A request can only fail unanswered after one of those, so this covers silence.
+  pub readonly is_out_of_date: Bool = false,
   pub readonly queue: Queue = :empty,
   pub readonly sent: Request? = none,
-  pub readonly contact: Contact = :unheard,
   pub readonly is_offline: Bool = false,
   // When the user made the newest choice.
   pub readonly chosen_at: Duration = 0s,
   trail: Trail,
 }
-  // A request is only confirmed for as long as the device's last report agrees with it, and
-  // never while that report is out of date or the device is silent.
-  claim if @sent is some(request) and request.stage is :confirmed {
-    @reported is some(reported)
-      and @device.agrees(reported, request.value)
-      and @contact is :heard | :unheard
-  }
+  // A request is only confirmed for as long as the device's last report agrees with it, and is up
+  // to date. It's only failed for as long as that isn't so.
+  claim if @sent is some(request) and request.stage is :confirmed { @is_at(request.value) }
+  claim if @sent is some(request) and request.stage is :failed { not @is_at(request.value) }
 
-  // Nor is it failed while that report agrees, unless the device is silent.
-  claim if @sent is some(request) and request.stage is :failed and @reported is some(reported) {
-    not @device.agrees(reported, request.value) or @contact is :silent
-  }
-
-  // A failure with no report since its command leaves the device silent.
-  claim if @sent is some(request) and request.stage is :failed { @contact is :heard | :silent }
-
-  claim if @is_offline { @contact is :silent }
+  claim if @is_offline { @is_out_of_date }
   claim if @queue is :catch_up(value) { value == @sent?.value }
   claim if @queue is :held_back(_) { not @device.follows_drags }
 
@@ -131,10 +117,7 @@ pub fn Link.send_due(edit self, now: Duration) -> Value? {
   }
 
   @queue = :empty
-  if @contact is :heard | :unheard {
-    @contact = if @is_at(value) { :unheard } else { :out_of_date }
-  }
-
+  if not @is_at(value) { @is_out_of_date = true }
   value
 }
 
@@ -144,7 +127,6 @@ pub fn Link.expire(edit self, now: Duration) {
   if @sent is some(request) and request.is_open() and now >= request.deadline {
     stage: Stage = if @is_at(request.value) { :confirmed } else { :failed }
     @sent = Request { ..request, stage }
-    if stage is :failed and @contact is not :heard { @contact = :silent }
   }
 }
 
@@ -166,14 +148,14 @@ pub fn Link.report(edit self, value: Value, now: Duration) {
   }
 
   @reported = value
-  @contact = :heard
+  @is_out_of_date = false
   @is_offline = false
 }
 
 pub fn Link.mark_offline(edit self, now: Duration) {
   @expire(now)
   if edit @sent is some(request) and request.stage is :confirmed { request.stage = :closed }
-  @contact = :silent
+  @is_out_of_date = true
   @is_offline = true
 }
 
@@ -219,11 +201,11 @@ pub fn Link.dismiss_failure(edit self) {
 // Whether the device's last report agrees with this value, and is still to be believed.
 pub fn Link.is_at(self, value: Value) -> Bool {
   claim result
-    == (@contact is :heard | :unheard
+    == (not @is_out_of_date
       and @reported is some(last)
       and -@device.tolerance <= last - value <= @device.tolerance)
 
-  @contact is :heard | :unheard and @reported is some(reported) and @device.agrees(reported, value)
+  not @is_out_of_date and @reported is some(reported) and @device.agrees(reported, value)
 }
 
 // Whether the device is expected to stay where it last said it was.

@@ -215,13 +215,13 @@ spec fn has_one_for_each_device(commands: [Command]) -> Bool {
 // What one call does to one device's request.
 spec fn follows_its_request(before: Link, after: Link, input: Input, now: Duration) -> Bool {
   heard = report_in(input, before)
-  sent = sent_to(before, input, now)
   after.reported == (heard else before.reported)
-    and after.contact == contact_after(before, input, sent, now)
+    and after.is_out_of_date == leaves_out_of_date(before, input, now)
     and after.is_offline == (goes_offline(input, before) or (before.is_offline and heard is none))
     and remembers_the_choice(before, after, input, now)
     and if owed_to(before, input, now).value() is some(value) {
-      after.shown() == value and (sent is none or has_just_sent(after, value, now))
+      after.shown() == value
+        and (sent_to(before, input, now) is none or has_just_sent(after, value, now))
     } else if before.sent is some(request) {
       keeps_its_deadline(request, after, heard, now)
         and has_the_right_status(before, request, after, input, now)
@@ -248,26 +248,16 @@ spec fn remembers_the_choice(before: Link, after: Link, input: Input, now: Durat
 
 spec fn may_catch_up(link: Link) -> Bool { link.sent is some(request) and request.may_catch_up }
 
-// A device goes silent just when it goes offline, or a request runs out of time with no report
-// since its command, and no earlier one that's up to date and agrees. A report goes out of date
-// just when a value is sent that it doesn't agree with. Only the device's own report ends either. A
-// report answers no command that goes out in the same call.
-spec fn contact_after(before: Link, input: Input, sent: Value?, now: Duration) -> links.Contact {
-  if goes_offline(input, before) { return :silent }
+// A report goes out of date just when its device goes offline, or is sent a value that it doesn't
+// agree with. Only the device's own report ends that, and it answers no command that goes out in
+// the same call.
+spec fn leaves_out_of_date(link: Link, input: Input, now: Duration) -> Bool {
+  heard = report_in(input, link)
+  if goes_offline(input, link) or (link.is_out_of_date and heard is none) { return true }
 
-  heard = report_in(input, before)
-  goes_silent = before.contact is :unheard | :out_of_date
-    and before.sent is some(request)
-    and request.is_open()
-    and now >= request.deadline
-    and not before.is_at(request.value)
-
-  if heard is none and (before.contact is :silent or goes_silent) { return :silent }
-  if heard is none and before.contact is :out_of_date { return :out_of_date }
-
-  value = sent else return if heard is none { before.contact } else { :heard }
-  last = heard else before.reported
-  if last is some(known) and before.device.agrees(known, value) { :unheard } else { :out_of_date }
+  value = sent_to(link, input, now) else return false
+  last = heard else link.reported
+  not (last is some(known) and link.device.agrees(known, value))
 }
 
 // A command gets one timeout to be answered in, unless the device is there already.
@@ -359,7 +349,7 @@ spec fn is_end_of_time(now: Duration) -> Bool { now + 1us == now }
 spec fn is_dismissed(before: Link, after: Link, counts: Bool) -> Bool {
   after.device == before.device
     and after.reported == before.reported
-    and after.contact == before.contact
+    and after.is_out_of_date == before.is_out_of_date
     and after.is_offline == before.is_offline
     and after.chosen_at == before.chosen_at
     and after.queue == before.queue
@@ -374,7 +364,7 @@ spec fn is_dismissed(before: Link, after: Link, counts: Bool) -> Bool {
 spec fn is_let_go(before: Link, after: Link) -> Bool {
   after.device == before.device
     and after.reported == before.reported
-    and after.contact == before.contact
+    and after.is_out_of_date == before.is_out_of_date
     and after.is_offline == before.is_offline
     and after.chosen_at == before.chosen_at
     and after.queue
@@ -392,7 +382,7 @@ spec fn is_requested(
 ) -> Bool {
   after.device == before.device
     and after.reported == before.reported
-    and after.contact == before.contact
+    and after.is_out_of_date == before.is_out_of_date
     and after.is_offline == before.is_offline
     and after.chosen_at == now
     and after.queue
@@ -432,7 +422,7 @@ spec fn is_fresh(
         and link.reported is none
         and link.queue is :empty
         and link.sent is none
-        and link.contact is :unheard
+        and not link.is_out_of_date
         and not link.is_offline
     }
 }

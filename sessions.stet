@@ -299,8 +299,10 @@ fn never_trusts_a_silent_device(
   var is_unanswered = false, is_silent = false
   for (call, now) in calls {
     invariant which < control.links.size and control.links[which].device.id == id
-    invariant not is_unanswered or control.links[which].contact is not :heard
-    invariant not is_silent or control.links[which].contact is :silent
+    invariant not is_unanswered
+      or control.links[which].is_out_of_date
+      or (control.links[which].sent is some(request) and control.links[which].is_at(request.value))
+    invariant not is_silent or control.links[which].is_out_of_date
 
     update = make_call(edit control, call, now) catch _ { continue }
     if call is :report(device, _) and device == id {
@@ -331,7 +333,7 @@ fn never_trusts_an_out_of_date_report(
   var may_have_moved = false
   for (call, now) in calls {
     invariant which < control.links.size and control.links[which].device == device
-    invariant not may_have_moved or control.links[which].contact is :out_of_date | :silent
+    invariant not may_have_moved or control.links[which].is_out_of_date
 
     update = make_call(edit control, call, now) catch _ { continue }
     member = control.members()[which]
@@ -391,14 +393,15 @@ spec fn input_of(control: Control, call: Call) -> Input {
 }
 
 // After a release in any state, a caller who only ticks at each `wake_at` sends the value to every
-// device, and comes to rest within two ticks for each. If no report comes, a device that's
-// elsewhere or was already silent has then failed, and so has the control if that device counts.
+// device, and comes to rest within two ticks for each. If no report comes, a device whose
+// last one is elsewhere or out of date has then failed, and so has the control if that device
+// counts.
 fn is_seen_through(edit control: Control, which: Size, value: Int, now: Duration) -> Bool {
   claim result
 
   member = control.members().get(which) else return true
   tolerance = control.links[which].device.tolerance
-  was_silent = control.links[which].contact is :silent
+  was_out_of_date = control.links[which].is_out_of_date
   var update = control.release(value, now) catch _ { return true }
   var was_sent =
     update.commands.any(command => command.device == member.device and command.value == value)
@@ -408,7 +411,7 @@ fn is_seen_through(edit control: Control, which: Size, value: Int, now: Duration
     invariant control.links[which].device.id == member.device
       and control.links[which].device.tolerance == tolerance
     invariant control.links[which].reported == member.reported
-    invariant not was_silent or control.links[which].contact is :silent
+    invariant not was_out_of_date or control.links[which].is_out_of_date
     invariant control.clock is some(time) and wakes_in_time(control.links, update.wake_at, time)
     invariant update.status == control.status() and not control.is_held()
     invariant is_underway(control.links[which], value, was_sent)
@@ -428,7 +431,7 @@ fn is_seen_through(edit control: Control, which: Size, value: Int, now: Duration
   members = control.members()
   is_left_out = members[which].is_offline and members.any(other => not other.is_offline)
   has_failed = members[which].status is :failed and (update.status is :failed or is_left_out)
-  was_sent and is_at_rest and ((is_there and not was_silent) or has_failed)
+  was_sent and is_at_rest and ((is_there and not was_out_of_date) or has_failed)
 }
 
 // Wherever in the range the user lets go, a device that answers within its tolerance has obeyed.
