@@ -1,7 +1,7 @@
 // Follows the requests to one device: when each is sent, and whether it took.
 
 import ./devices { Device, Value }
-import ./trails { Cause, Trail }
+import ./trails { Cause, Finding, Trail }
 
 // How the latest request is going. With `idle` there's none to speak of: nothing was asked yet, or
 // the device has been changed by somebody else or gone offline since it was confirmed, or its
@@ -106,8 +106,8 @@ pub fn Link.send_due(edit self, now: Duration) -> Value? {
   if @sent is some(previous) and now < previous.sent_at + @device.spacing { return none }
 
   // A device that's already there may have no change to report.
-  stage: Stage = if @is_at(value) and @is_steady() { :confirmed } else { :waiting }
-  @trail.add(@device, value, @reported, now)
+  stage: Stage = if @is_at(value) and @is_steady(now) { :confirmed } else { :waiting }
+  @trail.record_command(@device, value, @reported, now)
   @sent = Request {
     value,
     stage,
@@ -121,9 +121,8 @@ pub fn Link.send_due(edit self, now: Duration) -> Value? {
   value
 }
 
-// Stops waiting for whatever has run out of time.
+// Stops waiting for an answer, if the request has run out of time.
 pub fn Link.expire(edit self, now: Duration) {
-  @trail.expire(now)
   if @sent is some(request) and request.is_open() and now >= request.deadline {
     stage: Stage = if @is_at(request.value) { :confirmed } else { :failed }
     @sent = Request { ..request, stage }
@@ -134,12 +133,11 @@ pub fn Link.report(edit self, value: Value, now: Duration) {
   @expire(now)
   if @is_offline and @missed_value(value, now) is some(missed) { @queue = :catch_up(missed) }
 
-  cause = @trail.explain(@device, value, @reported, now)
-  is_progress = @trail.follow(@device, value, cause, now)
+  Finding { cause, is_progress } = @trail.record_report(@device, value, @reported, now)
   if cause is :outside and not @is_offline { @give_way(value) }
   if edit @sent is some(request) {
     request.stage = if @device.agrees(value, request.value) {
-      stage_on_target(request.stage, cause, @trail.may_leave(@device, value))
+      stage_on_target(request.stage, cause, @trail.may_leave(@device, value, now))
     } else {
       stage_off_target(request.stage, cause)
     }
@@ -209,9 +207,9 @@ pub fn Link.is_at(self, value: Value) -> Bool {
 }
 
 // Whether the device is expected to stay where it last said it was.
-fn Link.is_steady(self) -> Bool {
+fn Link.is_steady(self, now: Duration) -> Bool {
   if @sent is some(request) and request.stage is :confirmed { return true }
-  @reported is some(position) and not @trail.may_leave(@device, position)
+  @reported is some(position) and not @trail.may_leave(@device, position, now)
 }
 
 pub fn Queue.value(self) -> Value? {
@@ -242,8 +240,8 @@ pub spec fn Link.is_ready(self, now: Duration) -> Bool {
 // Whether this report would be put down to somebody else, and not to one of our commands.
 pub spec fn Link.blames_somebody_else(self, value: Value, now: Duration) -> Bool {
   var trail = @trail
-  trail.expire(now)
-  trail.explain(@device, value, @reported, now) is :outside
+  finding = trail.record_report(@device, value, @reported, now)
+  finding.cause is :outside
 }
 
 // Whether the newest request has run out of time, with the device not known to be there.

@@ -62,9 +62,7 @@ fn Record.hear(
   chosen_at: Duration,
   now: Duration,
 ) {
-  @trail.expire(now)
-  cause = @trail.explain(@device, value, @reported, now)
-  _ = @trail.follow(@device, value, cause, now)
+  cause = @trail.record_report(@device, value, @reported, now).cause
   @reported = value
 
   was_sent = not @is_owed or @was_caught_up
@@ -193,8 +191,7 @@ fn Onlooker.watch(edit self, step: Step) {
     for command in update.commands.filter(command => command.device == record.device.id) {
       expect command.value == @chosen and record.is_owed and not waits_for_release
       if record.sent_at is some(sent_at) { expect @now - sent_at >= record.device.spacing }
-      record.trail.expire(@now)
-      record.trail.add(record.device, command.value, record.reported, @now)
+      record.trail.record_command(record.device, command.value, record.reported, @now)
       record.sent_at = @now
       record.is_owed = false
       record.has_agreed = false
