@@ -162,10 +162,8 @@ fn Trail.cross_off(edit self, device: Device, index: Size, value: Value) {
   for edit entry in @entries[index..] {
     if not device.agrees(value, entry.value) { break }
     unfinished.include(entry.value)
+    entry.unfinished = unfinished
     entry.fate = :answered
-
-    // If reports come out of order, the whole stretch stays open anyway.
-    if not device.reports_out_of_order { entry.unfinished = unfinished }
   }
 
   for edit entry in @entries[..index] {
