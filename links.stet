@@ -252,3 +252,39 @@ pub spec fn Link.is_overdue(self, now: Duration) -> Bool {
     and now >= request.deadline
     and not @is_at(request.value)
 }
+
+// Each of these says what one step changes, and that it touches nothing else. They're here since
+// only this module can name all of a Link.
+
+pub spec fn is_requested(
+  before: Link,
+  after: Link,
+  value: Value,
+  now: Duration,
+  is_drag: Bool,
+) -> Bool {
+  queue: Queue = if is_drag and not before.device.follows_drags {
+    :held_back(value)
+  } else {
+    :choice(value)
+  }
+
+  identical(after, Link { ..before, queue, chosen_at: now })
+}
+
+pub spec fn is_let_go(before: Link, after: Link) -> Bool {
+  if before.queue is :held_back(value) {
+    identical(after, Link { ..before, queue: :choice(value) })
+  } else {
+    identical(after, before)
+  }
+}
+
+// A dismissal only closes the failed request of a device that counts.
+pub spec fn is_dismissed(before: Link, after: Link, counts: Bool) -> Bool {
+  if counts and before.status() is :failed and before.sent is some(request) {
+    identical(after, Link { ..before, sent: Request { ..request, stage: :closed } })
+  } else {
+    identical(after, before)
+  }
+}

@@ -196,7 +196,9 @@ spec fn takes_its_turn(
   if sent_to(before, input, now) is some(value) {
     has_command(commands, before, value) and after.queue is :empty and after.last_sent_at() == now
   } else {
-    after.queue == owed_to(before, input, now) and after.last_sent_at() == before.last_sent_at()
+    after.queue == owed_to(before, input, now)
+      and after.last_sent_at() == before.last_sent_at()
+      and after.sent?.value == before.sent?.value
   }
 }
 
@@ -344,55 +346,6 @@ spec fn due_at(link: Link) -> Duration? {
 
 // Durations stop at about 36,000 years.
 spec fn is_end_of_time(now: Duration) -> Bool { now + 1us == now }
-
-// A dismissal closes the failed request of a device that counts, and touches nothing else.
-spec fn is_dismissed(before: Link, after: Link, counts: Bool) -> Bool {
-  after.device == before.device
-    and after.reported == before.reported
-    and after.is_out_of_date == before.is_out_of_date
-    and after.is_offline == before.is_offline
-    and after.chosen_at == before.chosen_at
-    and after.queue == before.queue
-    and if counts and before.status() is :failed and before.sent is some(request) {
-      after.sent == Request { ..request, stage: :closed }
-    } else {
-      after.sent == before.sent
-    }
-}
-
-// Letting go frees a value that was held back, and touches nothing else.
-spec fn is_let_go(before: Link, after: Link) -> Bool {
-  after.device == before.device
-    and after.reported == before.reported
-    and after.is_out_of_date == before.is_out_of_date
-    and after.is_offline == before.is_offline
-    and after.chosen_at == before.chosen_at
-    and after.queue
-      == (if before.queue is :held_back(value) { :choice(value) } else { before.queue })
-    and after.sent == before.sent
-}
-
-// A request replaces the queued value and starts the catch-up time, and touches nothing else.
-spec fn is_requested(
-  before: Link,
-  after: Link,
-  value: Value,
-  now: Duration,
-  is_drag: Bool,
-) -> Bool {
-  after.device == before.device
-    and after.reported == before.reported
-    and after.is_out_of_date == before.is_out_of_date
-    and after.is_offline == before.is_offline
-    and after.chosen_at == now
-    and after.queue
-      == (if is_drag and not before.device.follows_drags {
-        :held_back(value)
-      } else {
-        :choice(value)
-      })
-    and after.sent == before.sent
-}
 
 spec fn is_valid_setup(low: Value, high: Value, members: [Device]) -> Bool {
   low < high and not members.is_empty() and every i, member in members {

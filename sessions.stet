@@ -417,9 +417,7 @@ fn is_seen_through(edit control: Control, which: Size, value: Int, now: Duration
     invariant is_underway(control.links[which], value, was_sent)
 
     wake_at = update.wake_at else break
-    spec before = control.links
-    update = control.tick(wake_at)
-    proof gets_nearer_to_rest(before, control.links)
+    update = tick_on_time(edit control, wake_at)
     if update.commands.any(command => command.device == member.device and command.value == value) {
       was_sent = true
     }
@@ -456,6 +454,27 @@ fn accepts_any_rounding(
   member.reported is some(reported)
     and lowest <= reported <= highest
     and member.status is :pending | :confirmed
+}
+
+// A tick at the wake time brings some device nearer to rest, and sets none back.
+fn tick_on_time(edit control: Control, wake_at: Duration) -> Update {
+  proved require control.clock is some(time) and wakes_in_time(control.links, wake_at, time)
+
+  claim keeps_its_setup(old control, control) and control.is_held() == (old control).is_held()
+  claim keeps_the_rules(old control, control, :nothing, wake_at, result)
+  claim total_ticks_left(control.links) < total_ticks_left((old control).links)
+
+  spec before = control.links
+  update = control.tick(wake_at)
+  prove every i, link in before { ticks_left(control.links[i]) <= ticks_left(link) }
+  prove every i, link in before {
+    if needs_a_wake(link) and due_at(link) == wake_at {
+      ticks_left(control.links[i]) < ticks_left(link)
+    }
+  }
+
+  proof gets_nearer_to_rest(before, control.links)
+  update
 }
 
 spec fn ticks_left(link: Link) -> Int {

@@ -195,7 +195,7 @@ export fn Control.let_go(edit self, now: Duration) -> Update {
   claim loses_nothing(old @links, @links, result.commands)
 
   for edit link in @links { link.let_go() }
-  prove every i, before in old @links { is_let_go(before, @links[i]) }
+  prove every i, before in old @links { links.is_let_go(before, @links[i]) }
   @grip = :free
   @tick(now)
 }
@@ -273,7 +273,7 @@ export fn Control.dismiss_failure(edit self, now: Duration) -> Update {
   }
 
   prove every i, before in old @links {
-    is_dismissed(before, @links[i], groups.is_counted(before, old @links))
+    links.is_dismissed(before, @links[i], groups.is_counted(before, old @links))
   }
 
   @tick(now)
@@ -369,7 +369,7 @@ fn Control.request(edit self, value: Value, now: Duration, is_drag: Bool) {
 
   claim identical(self, Control { ..old self, links: @links }) and @links.size == (old @links).size
   claim every i, before in old @links {
-    is_requested(before, @links[i], value, latest_time(old self, now), is_drag)
+    links.is_requested(before, @links[i], value, latest_time(old self, now), is_drag)
   }
 
   time = @time_at(now)
