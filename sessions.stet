@@ -15,6 +15,15 @@ type Call =
   | dismiss
   | tick
 
+// Whether this call would choose a value, if it's accepted. A resting finger doesn't.
+fn makes_a_choice(control: Control, call: Call) -> Bool {
+  match call {
+    :release(_) | :toggle => true
+    :drag(value) => not (control.is_held() and control.value() is some(held) and held == value)
+    :press | :let_go | :report(_, _) | :mark_offline(_) | :dismiss | :tick => false
+  }
+}
+
 // However long the session, a device is only sent the user's newest value, and never too soon.
 fn is_never_flooded_or_misled(
   low: Value,
@@ -36,13 +45,11 @@ fn is_never_flooded_or_misled(
     invariant (control.links[which].queue.value() else control.links[which].sent?.value) == chosen
 
     spec before = control.links[which]
-    held_at = if control.is_held() { control.value() } else { none }
+    is_choice = makes_a_choice(control, call)
     update = make_call(edit control, call, now) catch _ { continue }
     time = max(now, clock else now)
     clock = time
-    if call is :release(_) | :toggle or (call is :drag(_) and update.value != held_at) {
-      chosen = update.value
-    }
+    if is_choice { chosen = update.value }
 
     if update.commands.first_where(command => command.device == device.id) is some(command) {
       prove before.is_ready(time) and control.links[which].last_sent_at() == time
@@ -86,11 +93,11 @@ fn is_only_retried_once_and_in_time(
     invariant times_sent
       <= commands_so_far(control.links[which], was_back_in_time and device.catch_up > 0s)
 
-    held_at = if control.is_held() { control.value() } else { none }
+    is_choice = makes_a_choice(control, call)
     update = make_call(edit control, call, now) catch _ { continue }
     time = max(now, clock else now)
     clock = time
-    if call is :release(_) | :toggle or (call is :drag(_) and update.value != held_at) {
+    if is_choice {
       chosen_at = time
       was_back_in_time = false
       times_sent = 0
@@ -143,9 +150,9 @@ fn never_undoes_a_change(
       or (control.links[which].queue is :empty and not may_catch_up(control.links[which]))
 
     spec before = control
-    held_at = if control.is_held() { control.value() } else { none }
+    is_choice = makes_a_choice(control, call)
     update = make_call(edit control, call, now) catch _ { continue }
-    if call is :release(_) | :toggle or (call is :drag(_) and update.value != held_at) {
+    if is_choice {
       sent = none
       spec was_changed = false
     }
@@ -203,11 +210,12 @@ fn is_never_sent_a_passing_value(
       (control.links[which].queue.value() else control.links[which].sent?.value) == let_go_at
     }
 
-    held_at = if control.is_held() { control.value() } else { none }
+    is_choice = makes_a_choice(control, call)
+    drawn = control.value()
     update = make_call(edit control, call, now) catch _ { continue }
-    if call is :drag(_) and update.value != held_at { is_dragging = true }
+    if is_choice and call is :drag(_) { is_dragging = true }
     if call is :release(_) | :toggle { let_go_at = update.value }
-    if call is :let_go and is_dragging { let_go_at = held_at }
+    if call is :let_go and is_dragging { let_go_at = drawn }
     if call is :release(_) | :toggle | :let_go { is_dragging = false }
 
     if update.commands.first_where(command => command.device == device.id) is some(command) {
