@@ -1,8 +1,12 @@
-// Rules about whole sessions, proved of functions that act as a caller would. They judge by the
-// Updates that come back, so a slip in the terms of rules.stet can't make them true. Nothing calls
-// them.
+// Rules about whole sessions, proved of functions that act as a caller would. Nothing calls them.
+//
+// Most judge by what a caller sees, in Updates and `members`, so a slip in the terms of rules.stet
+// can't make them true. Only their proof steps use those terms. The ones that also judge by
+// something inside the control say so.
 
 part of steady
+
+// ## Calls
 
 type Call =
   | press
@@ -15,6 +19,46 @@ type Call =
   | dismiss
   | tick
 
+fn make_call(edit control: Control, call: Call, now: Duration) -> Update fails InputError {
+  claim keeps_its_setup(old control, control)
+  claim if succeeds {
+    keeps_the_rules(old control, control, input_of(old control, call), now, result)
+  } else {
+    identical(control, old control)
+  }
+
+  claim if control.is_held() and (old control).is_held() and call is not :drag(_) {
+    control.value() == (old control).value()
+  }
+
+  claim if succeeds and call is :drag(value) { control.value() == value }
+
+  match call {
+    :press => control.press(now)
+    :drag(value) => control.drag(value, now)
+    :release(value) => control.release(value, now)
+    :toggle => control.toggle(now)
+    :let_go => control.let_go(now)
+    :report(device, value) => control.report(device, value, now)
+    :mark_offline(device) => control.mark_offline(device, now)
+    :dismiss => control.dismiss_failure(now)
+    :tick => control.tick(now)
+  }
+}
+
+spec fn input_of(control: Control, call: Call) -> Input {
+  match call {
+    :press | :tick => :nothing
+    :let_go => :let_go
+    :drag(value) => drag_to(control, Value.of(value) else 0)
+    :release(value) => :release(Value.of(value) else 0)
+    :toggle => :release(other_end(control))
+    :report(device, value) => :report(device, nearest_in_range(control, value))
+    :mark_offline(device) => :offline(device)
+    :dismiss => :dismissal
+  }
+}
+
 // Whether this call would choose a value, if it's accepted. A resting finger doesn't.
 fn makes_a_choice(control: Control, call: Call) -> Bool {
   match call {
@@ -23,6 +67,8 @@ fn makes_a_choice(control: Control, call: Call) -> Bool {
     :press | :let_go | :report(_, _) | :mark_offline(_) | :dismiss | :tick => false
   }
 }
+
+// ## What's sent
 
 // However long the session, a device is only sent the user's newest value, and never too soon.
 fn is_never_flooded_or_misled(
@@ -61,6 +107,62 @@ fn is_never_flooded_or_misled(
 
   true
 }
+
+// However long the session, a device that doesn't follow drags is only sent the last value that the
+// user let go at. From a drag's first move to its end, it's sent nothing and is pending.
+fn is_never_sent_a_passing_value(
+  low: Value,
+  high: Value,
+  members: [Device],
+  blend: Blend,
+  which: Size,
+  calls: [(Call, Duration)],
+) -> Bool {
+  claim result
+
+  device = members.get(which) else return true
+  if device.follows_drags { return true }
+  var control = slider(low, high, members, blend) catch _ { return true }
+  var is_dragging = false, let_go_at: Value? = none
+  for (call, now) in calls {
+    invariant which < control.links.size and control.links[which].device == device
+    invariant (control.links[which].queue is :held_back(_)) == is_dragging
+    invariant if is_dragging {
+      control.links[which].queue.value() == control.value()
+    } else {
+      (control.links[which].queue.value() else control.links[which].sent?.value) == let_go_at
+    }
+
+    is_choice = makes_a_choice(control, call)
+    drawn = control.value()
+    update = make_call(edit control, call, now) catch _ { continue }
+    if is_choice and call is :drag(_) { is_dragging = true }
+    if call is :release(_) | :toggle { let_go_at = update.value }
+    if call is :let_go and is_dragging { let_go_at = drawn }
+    if call is :release(_) | :toggle | :let_go { is_dragging = false }
+
+    if update.commands.first_where(command => command.device == device.id) is some(command) {
+      if is_dragging or command.value != let_go_at { return false }
+    }
+
+    if is_dragging and control.members()[which].status is not :pending { return false }
+  }
+
+  true
+}
+
+// After any call, a device is only left pending with no wake if it doesn't follow drags, and the
+// control is still held. So no way of ending a hold strands a value.
+fn never_strands_a_device(edit control: Control, which: Size, call: Call, now: Duration) -> Bool {
+  claim result
+
+  device = (control.links.get(which) else return true).device
+  update = make_call(edit control, call, now) catch _ { return true }
+  is_stranded = control.members()[which].status is :pending and update.wake_at is none
+  not is_stranded or (control.is_held() and not device.follows_drags)
+}
+
+// ## Catching up
 
 // However long the session, a device is sent each choice at most once. It may be sent it a second
 // time only if it has come back from being offline, within its catch-up time of that choice.
@@ -127,6 +229,9 @@ spec fn commands_so_far(link: Link, was_back_in_time: Bool) -> Int {
 
 // However long the session, once a device has been sent the user's newest value, and somebody else
 // is seen to change it while it's online, it's sent nothing until the user chooses again.
+//
+// No Update says what caused a report, so this asks the device's own trail, with the value and the
+// time that rules.stet gives the report. A slip in either could make it true.
 fn never_undoes_a_change(
   low: Value,
   high: Value,
@@ -185,59 +290,7 @@ spec fn is_seen_to_leave(
     and link.blames_somebody_else(value, latest_time(control, now))
 }
 
-// However long the session, a device that doesn't follow drags is only sent the last value that the
-// user let go at. From a drag's first move to its end, it's sent nothing and is pending.
-fn is_never_sent_a_passing_value(
-  low: Value,
-  high: Value,
-  members: [Device],
-  blend: Blend,
-  which: Size,
-  calls: [(Call, Duration)],
-) -> Bool {
-  claim result
-
-  device = members.get(which) else return true
-  if device.follows_drags { return true }
-  var control = slider(low, high, members, blend) catch _ { return true }
-  var is_dragging = false, let_go_at: Value? = none
-  for (call, now) in calls {
-    invariant which < control.links.size and control.links[which].device == device
-    invariant (control.links[which].queue is :held_back(_)) == is_dragging
-    invariant if is_dragging {
-      control.links[which].queue.value() == control.value()
-    } else {
-      (control.links[which].queue.value() else control.links[which].sent?.value) == let_go_at
-    }
-
-    is_choice = makes_a_choice(control, call)
-    drawn = control.value()
-    update = make_call(edit control, call, now) catch _ { continue }
-    if is_choice and call is :drag(_) { is_dragging = true }
-    if call is :release(_) | :toggle { let_go_at = update.value }
-    if call is :let_go and is_dragging { let_go_at = drawn }
-    if call is :release(_) | :toggle | :let_go { is_dragging = false }
-
-    if update.commands.first_where(command => command.device == device.id) is some(command) {
-      if is_dragging or command.value != let_go_at { return false }
-    }
-
-    if is_dragging and control.members()[which].status is not :pending { return false }
-  }
-
-  true
-}
-
-// After any call, a device is only left pending with no wake if it doesn't follow drags, and the
-// control is still held. So no way of ending a hold strands a value.
-fn never_strands_a_device(edit control: Control, which: Size, call: Call, now: Duration) -> Bool {
-  claim result
-
-  device = (control.links.get(which) else return true).device
-  update = make_call(edit control, call, now) catch _ { return true }
-  is_stranded = control.members()[which].status is :pending and update.wake_at is none
-  not is_stranded or (control.is_held() and not device.follows_drags)
-}
+// ## Offline devices
 
 // After any call, a control isn't confirmed while a device is offline, or partial while none is.
 // While a device is online, the control only fails if one that's online has.
@@ -257,7 +310,7 @@ fn is_fair_to_offline_devices(edit control: Control, call: Call, now: Duration) 
 
 // While the control has an online device, it doesn't show an offline one's failure. So that
 // outlasts any call but a new choice or the device's own report, and its catch-up isn't lost
-// either.
+// either. No Update shows a catch-up until it's sent, so this reads that from the device's Link.
 fn never_loses_an_unseen_failure(
   edit control: Control,
   which: Size,
@@ -281,7 +334,7 @@ fn never_loses_an_unseen_failure(
 }
 
 // While a device is online, nothing about the offline ones makes a difference to the value or the
-// status of a control that isn't held.
+// status of a control that isn't held. This compares the Links inside two controls.
 pub proof fn gives_offline_devices_no_share(one: Control, other: Control) {
   require one.blend == other.blend and not one.is_held() and not other.is_held()
   require one.links.size == other.links.size and any link in one.links { not link.is_offline }
@@ -293,6 +346,8 @@ pub proof fn gives_offline_devices_no_share(one: Control, other: Control) {
 
   prove groups.counted_values(one.links) == groups.counted_values(other.links)
 }
+
+// ## Confirming
 
 // Once a device has gone offline or failed without answering its command, neither it nor the
 // control is confirmed again until it reports, whatever the user does meanwhile.
@@ -360,50 +415,36 @@ fn never_trusts_an_out_of_date_report(
   true
 }
 
-fn make_call(edit control: Control, call: Call, now: Duration) -> Update fails InputError {
-  claim keeps_its_setup(old control, control)
-  claim if succeeds {
-    keeps_the_rules(old control, control, input_of(old control, call), now, result)
-  } else {
-    identical(control, old control)
-  }
+// Wherever in the range the user lets go, a device that answers within its tolerance has obeyed.
+// Its report is accepted, agrees with the request, and leaves it pending or confirmed.
+fn accepts_any_rounding(
+  edit control: Control,
+  which: Size,
+  value: Value,
+  answer: Int,
+  released_at: Duration,
+  answered_at: Duration,
+) -> Bool {
+  claim result
 
-  claim if control.is_held() and (old control).is_held() and call is not :drag(_) {
-    control.value() == (old control).value()
-  }
+  device = (control.links.get(which) else return true).device
+  (lowest, highest) = (value - device.tolerance, value + device.tolerance)
+  if not lowest <= answer <= highest { return true }
 
-  claim if succeeds and call is :drag(value) { control.value() == value }
-
-  match call {
-    :press => control.press(now)
-    :drag(value) => control.drag(value, now)
-    :release(value) => control.release(value, now)
-    :toggle => control.toggle(now)
-    :let_go => control.let_go(now)
-    :report(device, value) => control.report(device, value, now)
-    :mark_offline(device) => control.mark_offline(device, now)
-    :dismiss => control.dismiss_failure(now)
-    :tick => control.tick(now)
-  }
+  _ = control.release(value, released_at) catch _ { return true }
+  _ = control.report(device.id, answer, answered_at) catch _ { return false }
+  member = control.members()[which]
+  member.reported is some(reported)
+    and lowest <= reported <= highest
+    and member.status is :pending | :confirmed
 }
 
-spec fn input_of(control: Control, call: Call) -> Input {
-  match call {
-    :press | :tick => :nothing
-    :let_go => :let_go
-    :drag(value) => drag_to(control, Value.of(value) else 0)
-    :release(value) => :release(Value.of(value) else 0)
-    :toggle => :release(other_end(control))
-    :report(device, value) => :report(device, nearest_in_range(control, value))
-    :mark_offline(device) => :offline(device)
-    :dismiss => :dismissal
-  }
-}
+// ## Coming to rest
 
 // After a release in any state, a caller who only ticks at each `wake_at` sends the value to every
 // device, and comes to rest within two ticks for each. If no report comes, a device whose
 // last one is elsewhere or out of date has then failed, and so has the control if that device
-// counts.
+// counts. Whether a report is out of date is read from the device's Link.
 fn is_seen_through(edit control: Control, which: Size, value: Int, now: Duration) -> Bool {
   claim result
 
@@ -440,28 +481,15 @@ fn is_seen_through(edit control: Control, which: Size, value: Int, now: Duration
   was_sent and is_at_rest and ((is_there and not was_out_of_date) or has_failed)
 }
 
-// Wherever in the range the user lets go, a device that answers within its tolerance has obeyed.
-// Its report is accepted, agrees with the request, and leaves it pending or confirmed.
-fn accepts_any_rounding(
-  edit control: Control,
-  which: Size,
-  value: Value,
-  answer: Int,
-  released_at: Duration,
-  answered_at: Duration,
-) -> Bool {
-  claim result
-
-  device = (control.links.get(which) else return true).device
-  (lowest, highest) = (value - device.tolerance, value + device.tolerance)
-  if not lowest <= answer <= highest { return true }
-
-  _ = control.release(value, released_at) catch _ { return true }
-  _ = control.report(device.id, answer, answered_at) catch _ { return false }
-  member = control.members()[which]
-  member.reported is some(reported)
-    and lowest <= reported <= highest
-    and member.status is :pending | :confirmed
+spec fn is_underway(link: Link, value: Int, was_sent: Bool) -> Bool {
+  if link.queue.value() is some(queued) {
+    queued == value
+  } else {
+    was_sent
+      and link.sent is some(request)
+      and request.value == value
+      and link.status() is not :idle
+  }
 }
 
 // A tick at the wake time brings some device nearer to rest, and sets none back.
@@ -494,17 +522,6 @@ spec fn total_ticks_left(all: [Link]) -> Int {
   claim every link in all { ticks_left(link) <= result }
 
   all.sum(link => ticks_left(link))
-}
-
-spec fn is_underway(link: Link, value: Int, was_sent: Bool) -> Bool {
-  if link.queue.value() is some(queued) {
-    queued == value
-  } else {
-    was_sent
-      and link.sent is some(request)
-      and request.value == value
-      and link.status() is not :idle
-  }
 }
 
 proof fn gets_nearer_to_rest(before: [Link], after: [Link]) {
