@@ -1,5 +1,5 @@
-fn dimmer_at(value: Int) -> Control {
-  var dimmer = slider(0, 100, [Device { id: "lamp" }])
+fn dimmer_at(value: Int, tolerance: Size = 0) -> Control {
+  var dimmer = slider(0, 100, [Device { id: "lamp", tolerance }])
   _ = dimmer.report("lamp", value, 0s)
   dimmer
 }
@@ -168,7 +168,7 @@ test "a group says which device didn't take the request" {
   ]
 }
 
-test "dismissing a failure clears every device that has failed, and no other" {
+test "dismissing clears every online device that has failed, and leaves a pending one alone" {
   var group = room()
   _ = group.release(80, 1s)
   _ = group.tick(4s)
@@ -202,17 +202,13 @@ test "a device that has never reported is left out of the blend" {
 }
 
 test "toggling a group that's partly on turns it all off" {
-  var group = on_off([Device { id: "a" }, Device { id: "b" }])
-  _ = group.report("a", 0, 0s)
-  _ = group.report("b", 1, 0s)
+  var group = two_switches(0, 1)
   expect group.toggle(1s).sends([0, 0])
 }
 
 // A plug that last reported off, and then didn't answer an "on".
 fn dead_plug() -> Control {
-  var plug = on_off([Device { id: "plug" }])
-  _ = plug.report("plug", 0, 0s)
-  expect plug.toggle(1s).sends([1])
+  var plug = plug_sent_on()
   expect plug.tick(4s).shows(0, :failed)
   plug
 }
@@ -235,9 +231,7 @@ test "a report ends a silence, and a dismissal doesn't" {
 }
 
 test "one lamp's reports don't end another's silence" {
-  var group = on_off([Device { id: "a" }, Device { id: "b" }])
-  _ = group.report("a", 0, 0s)
-  _ = group.report("b", 0, 0s)
+  var group = two_switches(0, 0)
   expect group.toggle(1s).sends([1, 1])
   _ = group.report("a", 1, 1300ms)
   on = group.tick(4s)
@@ -329,9 +323,7 @@ test "an unknown device has no tolerance, so its report past the range is out of
 }
 
 test "a held group is mixed until it's dragged" {
-  var group = slider(0, 100, [Device { id: "a" }, Device { id: "b" }])
-  _ = group.report("a", 20, 0s)
-  _ = group.report("b", 80, 0s)
+  var group = two_lamps(20, 80)
   pressed = group.press(1s)
   expect pressed.value == 50 and pressed.is_mixed
   dragged = group.drag(60, 1100ms)
@@ -339,9 +331,8 @@ test "a held group is mixed until it's dragged" {
 }
 
 test "a group is mixed even if its average rounds to its highest value" {
-  var group = slider(0, 100, [Device { id: "a" }, Device { id: "b" }])
-  _ = group.report("a", 50, 0s)
-  update = group.report("b", 51, 0s)
+  var group = two_lamps(50, 51)
+  update = group.tick(0s)
   expect update.value == 51 and update.is_mixed
 }
 
@@ -470,6 +461,13 @@ fn two_lamps(a: Int, b: Int, blend: Blend = :average) -> Control {
   group
 }
 
+fn two_switches(a: Int, b: Int) -> Control {
+  var group = on_off([Device { id: "a" }, Device { id: "b" }])
+  _ = group.report("a", a, 0s)
+  _ = group.report("b", b, 0s)
+  group
+}
+
 test "a group carries on without a lamp that's offline" {
   var group = two_lamps(100, 100, each(Blend.all))
   gone = group.mark_offline("b", 500ms)
@@ -486,9 +484,7 @@ test "a group carries on without a lamp that's offline" {
 }
 
 test "an offline lamp doesn't keep its group's switch on" {
-  var group = on_off([Device { id: "a" }, Device { id: "b" }])
-  _ = group.report("a", 1, 0s)
-  _ = group.report("b", 1, 0s)
+  var group = two_switches(1, 1)
   expect group.toggle(1s).sends([0, 0])
   _ = group.report("a", 0, 1300ms)
   stuck = group.tick(4s)
@@ -632,7 +628,7 @@ test "a newer choice replaces a catch-up that's waiting" {
   expect dimmer.tick(1m).sends([])
 }
 
-test "nothing else calls off a catch-up that's waiting" {
+test "a waiting catch-up outlasts its catch-up time, a dismissal, an answer and another outage" {
   var dimmer = dimmer_with_a_catch_up_waiting(catch_up: 501ms)
   _ = dimmer.dismiss_failure(1600ms)
   _ = dimmer.report("lamp", 80, 1700ms)
@@ -902,9 +898,8 @@ test "a value that was never sent puts no report out of date" {
   expect replaced.sends([50]) and replaced.shows(50, :confirmed)
 }
 
-test "nor does a value that the report agrees with" {
-  var dimmer = slider(0, 100, [Device { id: "lamp", tolerance: 5 }])
-  _ = dimmer.report("lamp", 50, 0s)
+test "a value that the last report agrees with doesn't put it out of date" {
+  var dimmer = dimmer_at(50, tolerance: 5)
   above = dimmer.release(54, 1s)
   expect above.sends([54]) and above.shows(54, :confirmed)
   below = dimmer.release(47, 1300ms)
@@ -922,8 +917,7 @@ fn Control.report_unmoved(edit self, reports: [(Value, Duration)]) {
 
 // A lamp that rounds to tens has been sent 30, 20, 80 and 20, and has got as far as the 80.
 fn dimmer_faded_to_80() -> Control {
-  var dimmer = slider(0, 100, [Device { id: "lamp", tolerance: 5 }])
-  _ = dimmer.report("lamp", 0, 0s)
+  var dimmer = dimmer_at(0, tolerance: 5)
   _ = dimmer.release(30, 1s)
   _ = dimmer.release(20, 2s)
 
@@ -944,7 +938,7 @@ test "a rounding lamp's own fade doesn't move the control on its way to the last
   expect dimmer.tick(20s).shows(20, :confirmed)
 }
 
-test "nor does it hide that the last command was lost, or stop its catch-up" {
+test "a rounding lamp's own fade doesn't hide a lost command, or stop its catch-up" {
   var dimmer = dimmer_faded_to_80(), gone = copy dimmer
   expect dimmer.tick(20s).shows(80, :failed)
 
@@ -954,8 +948,7 @@ test "nor does it hide that the last command was lost, or stop its catch-up" {
 }
 
 test "a lost request fails even if one step of a fade passed for three answers" {
-  var dimmer = slider(0, 100, [Device { id: "lamp", tolerance: 1 }])
-  _ = dimmer.report("lamp", 0, 0s)
+  var dimmer = dimmer_at(0, tolerance: 1)
   _ = dimmer.release(6, 1s)
   _ = dimmer.release(6, 2s)
   _ = dimmer.release(4, 2300ms)
@@ -1068,7 +1061,7 @@ test "somebody's change calls off a catch-up that's waiting for its spacing" {
   expect late.sends([]) and late.shows(100, :failed)
 }
 
-test "the failure that a waiting catch-up hid is then shown, and can't be dismissed before" {
+test "a failure behind a waiting catch-up can't be dismissed, and shows if that's called off" {
   var dimmer = slider(0, 100, [Device { id: "lamp", spacing: 10s }])
   _ = dimmer.mark_offline("lamp", 0s)
   _ = dimmer.release(80, 1s)
@@ -1128,8 +1121,7 @@ test "a waiting value never expires, even with a catch-up time of 0" {
 }
 
 test "a slow fade through commands that only seemed answered earns them more time" {
-  var dimmer = slider(0, 100, [Device { id: "lamp", tolerance: 5 }])
-  _ = dimmer.report("lamp", 25, 0s)
+  var dimmer = dimmer_at(25, tolerance: 5)
   _ = dimmer.release(35, 1s)
   _ = dimmer.release(25, 1500ms)
   _ = dimmer.report("lamp", 30, 1700ms)
