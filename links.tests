@@ -278,7 +278,7 @@ test "asking again for a confirmed value keeps it confirmed, though an echo is m
   expect lamp.shows(50, :confirmed)
 }
 
-test "the rest of somebody else's fade doesn't undo a new request" {
+test "the rest of somebody else's fade upward doesn't undo a new request" {
   var lamp = lamp_at(20)
   lamp.report(40, 10s)
   lamp.send([10], from: 10100ms)
@@ -287,7 +287,7 @@ test "the rest of somebody else's fade doesn't undo a new request" {
   expect lamp.shows(10, :confirmed)
 }
 
-test "nor does the rest of their fade downward" {
+test "the rest of somebody else's fade downward doesn't undo a new request" {
   var lamp = lamp_at(80)
   lamp.report(60, 10s)
   lamp.send([90], from: 10100ms)
@@ -420,7 +420,7 @@ test "the end of a fade to a rounded value doesn't answer a later command" {
   expect lamp.status() == :confirmed
 }
 
-test "nor does it hide that the later command was lost" {
+test "the end of a fade to a rounded value doesn't hide that a later command was lost" {
   var lamp = lamp_at(80, tolerance: 5)
   lamp.send([44, 90, 40])
   positions: List<Value> = [60, 48, 40, 60, 90]
@@ -494,7 +494,7 @@ test "a device's first report earns its fade more time, even if it matches an ea
   expect blind.shows(30, :confirmed)
 }
 
-test "so does the first step after a lamp has announced its target" {
+test "the first step after a lamp has announced its target earns its fade more time" {
   var lamp = Link(Device { id: "lamp", reports_out_of_order: true })
   lamp.report(40, 0s)
 
@@ -541,7 +541,7 @@ test "a return to an earlier answer crosses off a lost command, so a change then
   expect lamp.shows(75, :idle)
 }
 
-test "so does a fade's step from near one unanswered command to another" {
+test "a fade's step from near one unanswered command to another crosses off a lost one" {
   var lamp = lamp_at(80, tolerance: 5)
   lamp.send([90, 40, 48])
   lamp.report(50, 1s)

@@ -81,7 +81,7 @@ test "a quick lamp's own fade never moves the control, or hides a lost request" 
   expect_steady(Lamp { top: 7, tolerance: 1, max_speed: 4, round_trip: 24s }, each(0..20_000))
 }
 
-test "nor does one that creeps, and so outlasts the timeout" {
+test "a fade that creeps on past the timeout never moves the control, or hides a lost request" {
   set_time_limit(120s)
   expect_steady(Lamp { top: 10, tolerance: 3, max_speed: 1, round_trip: 12s }, each(0..10_000))
 }
