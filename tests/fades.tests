@@ -1,34 +1,39 @@
 // Clicks for a long time on a lamp that rounds and fades differently every time, and that nobody
 // else touches. Its levels are so few that a step is often near several commands at once.
+//
+// Only these sessions are long enough for old commands to pile up and expire while the lamp is
+// still fading. So they find a command that's crossed off or forgotten too soon.
 
 import random { Rng }
 import steady { Device }
+import ./simulated { Lamp, LastReport }
 
 const beat = 1s
 const clicks = 30
 
-data Lamp { top: Size, tolerance: Size, max_speed: Int, round_trip: Duration }
+data Setup { top: Size, tolerance: Size, max_speed: Int, round_trip: Duration }
 
 type Event = click(Int) | report(Int)
 
 // What the control will be told, in order. One command in seven is lost.
 type Story { start: Int, events: List<(Duration, Event)> }
 
-fn Story.new(lamp: Lamp, edit rng: Rng) -> Story {
-  var story = Story { start: rng.below(lamp.top + 1), events: [] }
-  var level = story.start, target = story.start, now = 0s
+fn Story.new(setup: Setup, edit rng: Rng) -> Story {
+  Setup { top, tolerance, max_speed, round_trip } = setup
+  var story = Story { start: rng.below(top + 1), events: [] }
+  var lamp = Lamp { level: story.start, target: story.start, speed: max_speed, gap: beat }
+  var now = 0s
   for click in 1..=clicks {
-    chosen = rng.below(lamp.top + 1)
+    chosen = rng.below(top + 1)
     story.events.push((now, :click(chosen)))
     is_lost = rng.below(7) == 0
-    error = [-lamp.tolerance, lamp.tolerance, rng.below(2 * lamp.tolerance + 1) - lamp.tolerance]
-    if not is_lost { target = chosen + error[rng.below(3)] }
+    error = [-tolerance, tolerance, rng.below(2 * tolerance + 1) - tolerance]
+    if not is_lost { lamp.target = chosen + error[rng.below(3)] }
 
     next_click = now + beat * rng.below(16)
-    while level != target and (now < next_click or click == clicks) {
-      speed = 1 + rng.below(lamp.max_speed)
-      level += (target - level).clamp(-speed, speed)
-      story.events.push((now + lamp.round_trip, :report(level)))
+    while lamp.is_fading() and (now < next_click or click == clicks) {
+      lamp.speed = 1 + rng.below(max_speed)
+      if lamp.run(now) is some(level) { story.events.push((now + round_trip, :report(level))) }
       now += beat
     }
 
@@ -39,27 +44,26 @@ fn Story.new(lamp: Lamp, edit rng: Rng) -> Story {
   story
 }
 
-fn expect_steady(lamp: Lamp, seed: Int) {
+fn expect_steady(setup: Setup, seed: Int) {
   var rng = random.new(seed)
-  story = Story(lamp, edit rng)
+  story = Story(setup, edit rng)
 
   // This is the shortest timeout that README.md allows.
-  timeout = lamp.round_trip + beat + 1ms
-  device = Device { id: "lamp", spacing: 0s, timeout, tolerance: lamp.tolerance }
+  timeout = setup.round_trip + beat + 1ms
+  device = Device { id: "lamp", spacing: 0s, timeout, tolerance: setup.tolerance }
   var control = steady.slider(-100, 100, [device])
   _ = control.report("lamp", story.start, 0s)
 
-  var chosen = 0, reported = story.start, is_out_of_date = false
+  var chosen = 0, last_report = LastReport(setup.tolerance, story.start)
   for (now, event) in story.events {
     update = match event {
       :click(value) => {
         chosen = value
-        if (reported - chosen).abs() > lamp.tolerance { is_out_of_date = true }
+        last_report.note_command(value)
         control.release(value, now)
       }
       :report(level) => {
-        reported = level
-        is_out_of_date = false
+        last_report.note_report(level)
         control.report("lamp", level, now)
       }
     }
@@ -69,19 +73,19 @@ fn expect_steady(lamp: Lamp, seed: Int) {
   }
 
   end = control.tick(24h)
-  if is_out_of_date or (reported - chosen).abs() > lamp.tolerance {
-    expect end.value == reported and end.status == :failed
-  } else {
+  if last_report.confirms(chosen) {
     expect end.value == chosen and end.status == :confirmed
+  } else {
+    expect end.value == last_report.level and end.status == :failed
   }
 }
 
 test "a quick lamp's own fade never moves the control, or hides a lost request" {
   set_time_limit(120s)
-  expect_steady(Lamp { top: 7, tolerance: 1, max_speed: 4, round_trip: 24s }, each(0..20_000))
+  expect_steady(Setup { top: 7, tolerance: 1, max_speed: 4, round_trip: 24s }, each(0..20_000))
 }
 
 test "a fade that creeps on past the timeout never moves the control, or hides a lost request" {
   set_time_limit(120s)
-  expect_steady(Lamp { top: 10, tolerance: 3, max_speed: 1, round_trip: 12s }, each(0..10_000))
+  expect_steady(Setup { top: 10, tolerance: 3, max_speed: 1, round_trip: 12s }, each(0..10_000))
 }
