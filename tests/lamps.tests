@@ -1,7 +1,12 @@
 // Drags controls over simulated lamps that lag, fade and round, and judges what the user sees.
+//
+// These runs are the most like real use, and the slowest. Only they have drags, spacing, groups,
+// blinds, uneven lag, power cuts and somebody else's changes, so they find where those go wrong
+// together.
 
 import random { Rng }
 import steady { Control, Device, Update }
+import ./simulated { Lamp, LastReport }
 
 const frame = 20ms
 
@@ -19,86 +24,69 @@ fn Wire.receive(edit self, now: Duration) -> Int? {
   if (try @messages.first()).arrives_at <= now { @messages.remove(0).value } else { none }
 }
 
-type Lamp {
+// A lamp as it's installed in a room, with a wire each way.
+type Fixture {
   id: Text,
-  level: Int,
-  target: Int,
-  // It rounds each command to a multiple of this.
-  step: Int,
-  // It moves by up to `speed`, once in each period.
-  speed: Int,
-  period: Duration,
-  repeats_itself: Bool,
-  announces_target: Bool,
+  lamp: Lamp,
   commands: Wire,
   reports: Wire,
+  last_report: LastReport,
   // Whether somebody else has ever set it.
   was_overridden: Bool = false,
-  // Whether it has been sent a value that its last report doesn't agree with, since that arrived.
-  is_out_of_date: Bool = false,
   has_power: Bool = true,
   follows_drags: Bool = true,
 }
 
-fn random_lamp(id: Str, loss_percent: Int, edit rng: Rng) -> Lamp {
+fn random_fixture(id: Str, loss_percent: Int, edit rng: Rng) -> Fixture {
   level = rng.below(101)
-  Lamp {
-    id,
+  step = [1, 1, 2, 5, 25][rng.below(5)]
+  lamp = Lamp {
     level,
     target: level,
-    step: [1, 1, 2, 5, 25][rng.below(5)],
+    step,
+    bias: step / 2,
     speed: [2, 7, 10, 30, 100, 100][rng.below(6)],
-    period: [20ms, 100ms, 400ms, 800ms][rng.below(4)],
+    gap: [20ms, 100ms, 400ms, 800ms][rng.below(4)],
     repeats_itself: rng.below(3) == 0,
     announces_target: rng.below(4) == 0,
+  }
+
+  Fixture {
+    id,
+    lamp,
     commands: Wire { lag: 1ms * rng.below(1000), loss_percent },
     reports: Wire { lag: 1ms * rng.below(1000), loss_percent: 0 },
+    last_report: LastReport(lamp.tolerance(), level),
   }
 }
 
-fn Lamp.device(self) -> Device {
-  Device {
-    id: @id,
-    tolerance: @step / 2,
-    reports_out_of_order: @announces_target,
-    follows_drags: @follows_drags,
-  }
+fn Fixture.device(self) -> Device {
+  Device { ..@lamp.device(@id), follows_drags: @follows_drags }
 }
 
-fn Lamp.rounded(self, value: Int) -> Int { (value + @step / 2) / @step * @step }
-
-fn Lamp.aim(edit self, value: Int, now: Duration, edit rng: Rng) {
-  @target = @rounded(value)
-  if @announces_target { @reports.send(@target, now, edit rng) }
+fn Fixture.obey(edit self, value: Int, now: Duration, edit rng: Rng) {
+  if @lamp.obey(value) is some(target) { @reports.send(target, now, edit rng) }
 }
 
 // Somebody else sets the lamp: at once from its own knob, or with a fade from another app.
-fn Lamp.override(edit self, value: Int, fades: Bool, now: Duration, edit rng: Rng) {
+fn Fixture.override(edit self, value: Int, fades: Bool, now: Duration, edit rng: Rng) {
   @was_overridden = true
-  if fades { return @aim(value, now, edit rng) }
-  @target = @rounded(value)
-  @level = @target
-  @reports.send(@level, now, edit rng)
+  if fades { return @obey(value, now, edit rng) }
+  @lamp.jump_to(value)
+  @reports.send(@lamp.level, now, edit rng)
 }
 
-fn Lamp.run(edit self, now: Duration, edit rng: Rng) {
+fn Fixture.run(edit self, now: Duration, edit rng: Rng) {
   if not @has_power { return @commands.messages.clear() }
-  while @commands.receive(now) is some(value) { @aim(value, now, edit rng) }
-
-  if now % @period != 0s { return }
-  change = (@target - @level).clamp(-@speed, @speed)
-  @level += change
-  if change != 0 or @repeats_itself { @reports.send(@level, now, edit rng) }
+  while @commands.receive(now) is some(value) { @obey(value, now, edit rng) }
+  if @lamp.run(now) is some(level) { @reports.send(level, now, edit rng) }
 }
-
-fn Lamp.is_near(self, a: Int, b: Int) -> Bool { (a - b).abs() <= @step / 2 }
-
-fn Lamp.is_at(self, value: Int) -> Bool { @is_near(@level, value) }
 
 // Whether it was sent away and back so quickly that it has neither change to report.
-fn Lamp.cannot_confirm(self, value: Int) -> Bool {
-  is_at_rest = @level == @target and @commands.messages.is_empty() and @reports.messages.is_empty()
-  @is_out_of_date and is_at_rest and @is_at(value)
+fn Fixture.cannot_confirm(self, value: Int) -> Bool {
+  is_at_rest =
+    not @lamp.is_fading() and @commands.messages.is_empty() and @reports.messages.is_empty()
+  @last_report.is_out_of_date and is_at_rest and @lamp.is_at(value)
 }
 
 // What one report did to the control.
@@ -106,7 +94,7 @@ data Effect { before: Update, after: Update }
 
 type Room {
   rng: Rng,
-  lamps: List<Lamp>,
+  fixtures: List<Fixture>,
   control: Control,
   now: Duration = 0s,
   latest: Update,
@@ -124,16 +112,16 @@ type Room {
 }
 
 fn Room.new(seed: Int, loss_percent: Int, max_lamps: Int = 3, has_blind: Bool = false) -> Room {
-  var rng = random.new(seed), lamps = List<Lamp>()
+  var rng = random.new(seed), fixtures = List<Fixture>()
   for number in 0..=rng.below(max_lamps) {
-    lamps.push(random_lamp("lamp {number}", loss_percent, edit rng))
+    fixtures.push(random_fixture("lamp {number}", loss_percent, edit rng))
   }
 
-  lamps[0].follows_drags = not has_blind
-  var control = steady.slider(0, 100, lamps.map(lamp => lamp.device()))
-  for lamp in lamps { _ = control.report(lamp.id, lamp.level, 0s) }
+  fixtures[0].follows_drags = not has_blind
+  var control = steady.slider(0, 100, fixtures.map(fixture => fixture.device()))
+  for fixture in fixtures { _ = control.report(fixture.id, fixture.lamp.level, 0s) }
   latest = control.tick(0s)
-  Room { rng, lamps, control, latest }
+  Room { rng, fixtures, control, latest }
 }
 
 fn Room.apply(edit self, update: Update) {
@@ -141,10 +129,10 @@ fn Room.apply(edit self, update: Update) {
 
   // A lamp that can't confirm fails, and then counts as its own rounding of the value.
   var leeway = 0
-  for index, lamp in @lamps {
+  for index, fixture in @fixtures {
     if members[index].status is not :failed or update.status is not :failed { continue }
-    if lamp.cannot_confirm(@chosen) {
-      leeway = max(leeway, (lamp.level - @chosen).abs())
+    if fixture.cannot_confirm(@chosen) {
+      leeway = max(leeway, (fixture.lamp.level - @chosen).abs())
     } else {
       @was_disturbed = true
     }
@@ -158,15 +146,20 @@ fn Room.apply(edit self, update: Update) {
   if update.status is :confirmed { @was_confirmed = true }
   @latest = update
   for command in update.commands {
-    for index, edit lamp in @lamps {
-      if lamp.id != command.device { continue }
-      expect lamp.follows_drags or command.value == @released
-      lamp.commands.send(command.value, @now, edit @rng)
-      if members[index].reported is some(level) and not lamp.is_near(level, command.value) {
-        lamp.is_out_of_date = true
-      }
+    for edit fixture in @fixtures {
+      if fixture.id != command.device { continue }
+      expect fixture.follows_drags or command.value == @released
+      fixture.commands.send(command.value, @now, edit @rng)
+      fixture.last_report.note_command(command.value)
     }
   }
+}
+
+fn Room.hear(edit self, index: Size, level: Int) {
+  @fixtures[index].last_report.note_report(level)
+  update = @control.report(@fixtures[index].id, level, @now)
+  @heard.push(Effect { before: @latest, after: update })
+  @apply(update)
 }
 
 fn Room.wait(edit self, time: Duration) {
@@ -174,18 +167,13 @@ fn Room.wait(edit self, time: Duration) {
     @now += frame
     if @latest.wake_at is some(wake_at) and wake_at <= @now { @apply(@control.tick(@now)) }
     if @overrides.has(@now) {
-      index = @rng.below(@lamps.size)
-      @lamps[index].override(@rng.below(101), fades: @rng.below(2) == 0, @now, edit @rng)
+      index = @rng.below(@fixtures.size)
+      @fixtures[index].override(@rng.below(101), fades: @rng.below(2) == 0, @now, edit @rng)
     }
 
-    for index in 0..@lamps.size {
-      @lamps[index].run(@now, edit @rng)
-      while @lamps[index].reports.receive(@now) is some(value) {
-        @lamps[index].is_out_of_date = false
-        update = @control.report(@lamps[index].id, value, @now)
-        @heard.push(Effect { before: @latest, after: update })
-        @apply(update)
-      }
+    for index in 0..@fixtures.size {
+      @fixtures[index].run(@now, edit @rng)
+      while @fixtures[index].reports.receive(@now) is some(level) { @hear(index, level) }
     }
   }
 }
@@ -220,9 +208,11 @@ fn Room.play(edit self) {
   @wait(50s)
 }
 
+fn Room.are_all_at(self, value: Int) -> Bool { @fixtures.all(fixture => fixture.lamp.is_at(value)) }
+
 fn Room.expect_obeyed(self) {
-  expect not @was_disturbed and @lamps.all(lamp => lamp.is_at(@chosen))
-  is_unheard = @lamps.any(lamp => lamp.is_out_of_date)
+  expect not @was_disturbed and @are_all_at(@chosen)
+  is_unheard = @fixtures.any(fixture => fixture.last_report.is_out_of_date)
   expect @control.status() == if is_unheard { :failed } else { :confirmed }
 }
 
@@ -233,7 +223,7 @@ test "working lamps never move the control or fail it, and a later outside chang
   room.expect_obeyed()
 
   elsewhere = (room.chosen + 50) % 100
-  for lamp in room.lamps { _ = room.control.report(lamp.id, elsewhere, room.now) }
+  for fixture in room.fixtures { _ = room.control.report(fixture.id, elsewhere, room.now) }
   expect room.control.value() == elsewhere
 }
 
@@ -258,9 +248,9 @@ test "when commands are lost, just the lamps that missed the last value or went 
   var room = Room(each(0..2500), loss_percent: 40)
   room.play()
   for index, member in room.control.members() {
-    lamp = room.lamps[index]
+    Fixture { lamp, last_report, .. } = room.fixtures[index]
     expect member.reported == lamp.level
-    is_confirmed = lamp.is_at(room.chosen) and not lamp.is_out_of_date
+    is_confirmed = lamp.is_at(room.chosen) and not last_report.is_out_of_date
     expect member.status == if is_confirmed { :confirmed } else { :failed }
   }
 }
@@ -274,11 +264,11 @@ test "whenever somebody else sets a lamp, the control ends up telling the truth"
 
   var total = 0
   for index, member in room.control.members() {
-    lamp = room.lamps[index]
+    Fixture { lamp, last_report, was_overridden, .. } = room.fixtures[index]
     expect member.reported == lamp.level
-    if lamp.is_out_of_date {
+    if last_report.is_out_of_date {
       expect member.status == :failed and lamp.is_at(room.chosen)
-    } else if not lamp.was_overridden {
+    } else if not was_overridden {
       expect member.status == :confirmed
     } else if lamp.is_at(room.chosen) {
       expect member.status is :confirmed | :idle
@@ -289,7 +279,7 @@ test "whenever somebody else sets a lamp, the control ends up telling the truth"
     total += if member.status is :confirmed { room.chosen } else { lamp.level }
   }
 
-  expect room.control.value() == (total + room.lamps.size / 2) / room.lamps.size
+  expect room.control.value() == (total + room.fixtures.size / 2) / room.fixtures.size
 }
 
 // One lamp, whose knob somebody turns during the four seconds after a click.
@@ -297,16 +287,16 @@ type Race { room: Room, start: Int, change: Int }
 
 fn Race.new(seed: Int) -> Race {
   var room = Room(seed, loss_percent: 0, max_lamps: 1)
-  start = room.lamps[0].level
+  start = room.fixtures[0].lamp.level
   room.click(room.rng.below(101))
   room.wait(frame * room.rng.below(15).pow(2))
-  room.lamps[0].override(room.rng.below(101), fades: false, room.now, edit room.rng)
-  Race { start, change: room.lamps[0].level, room }
+  room.fixtures[0].override(room.rng.below(101), fades: false, room.now, edit room.rng)
+  Race { start, change: room.fixtures[0].lamp.level, room }
 }
 
 // Waits for the report of the change, and returns the Updates from just before and just after it.
 fn Race.hear_change(edit self) -> (Update, Update) {
-  number = @room.heard.size + @room.lamps[0].reports.messages.size - 1
+  number = @room.heard.size + @room.fixtures[0].reports.messages.size - 1
   while @room.heard.size <= number { @room.wait(frame) }
   (@room.heard[number].before, @room.heard[number].after)
 }
@@ -315,7 +305,7 @@ test "a change during or just after a request shows at once, unless the request 
   set_time_limit(120s)
   var race = Race(each(0..1000))
   (before, after) = race.hear_change()
-  lamp = race.room.lamps[0]
+  lamp = race.room.fixtures[0].lamp
   chosen = race.room.chosen
 
   // The lamp may round the request, and a report may be off by as much again.
@@ -335,18 +325,19 @@ test "a change during or just after a request shows at once, unless the request 
 test "the lamp's last setter wins a race, and any change shows within a timeout" {
   set_time_limit(120s)
   var race = Race(each(0..1000))
-  is_command_last = not race.room.lamps[0].commands.messages.is_empty()
+  is_command_last = not race.room.fixtures[0].commands.messages.is_empty()
   (before, _) = race.hear_change()
   chosen = race.room.chosen
   if is_command_last {
     race.room.wait(50s)
     expect not race.room.has_failed
-    expect race.room.control.value() is some(value) and race.room.lamps[0].is_near(value, chosen)
+    expect race.room.control.value() is some(value)
+      and race.room.fixtures[0].lamp.is_near(value, chosen)
 
     // A request that somebody overtook after it was confirmed stays closed.
     if before.status is :pending { expect race.room.control.status() == :confirmed }
-  } else if not race.room.lamps[0].is_at(chosen) {
-    race.room.wait(race.room.lamps[0].device().timeout)
+  } else if not race.room.fixtures[0].lamp.is_at(chosen) {
+    race.room.wait(race.room.fixtures[0].device().timeout)
     expect race.room.control.value() == race.change
     expect race.room.control.status() is :failed | :idle
     if not race.room.was_confirmed { expect race.room.control.status() == :failed }
@@ -356,10 +347,10 @@ test "the lamp's last setter wins a race, and any change shows within a timeout"
 test "a click in the middle of somebody else's fade takes, and doesn't fail" {
   set_time_limit(120s)
   var room = Room(each(0..1000), loss_percent: 0, max_lamps: 1)
-  start = room.lamps[0].level
-  room.lamps[0].override(room.rng.below(101), fades: true, room.now, edit room.rng)
+  start = room.fixtures[0].lamp.level
+  room.fixtures[0].override(room.rng.below(101), fades: true, room.now, edit room.rng)
   room.wait(frame * room.rng.below(15).pow(2))
-  lamp = room.lamps[0]
+  lamp = room.fixtures[0].lamp
   has_seen_it_begin = room.control.value() != start
 
   room.was_disturbed = false
@@ -381,23 +372,23 @@ test "a click in the middle of somebody else's fade takes, and doesn't fail" {
 test "a lamp without power doesn't spoil its group, and is caught up just if it's back in time" {
   set_time_limit(120s)
   var room = Room(each(0..1000), loss_percent: 0)
-  gone = room.lamps[0].id
-  room.lamps[0].has_power = false
-  _ = room.control.mark_offline(gone, room.now)
+  room.fixtures[0].has_power = false
+  _ = room.control.mark_offline(room.fixtures[0].id, room.now)
   room.click(room.rng.below(101))
   outage = 1s * (1 + room.rng.below(40))
   room.wait(outage)
-  if room.lamps.size > 1 { expect not room.was_disturbed and not room.was_confirmed }
+  if room.fixtures.size > 1 { expect not room.was_disturbed and not room.was_confirmed }
 
   // It comes back at full, and answers when it's asked for its value.
   room.was_disturbed = false
-  room.lamps[0] = Lamp { ..room.lamps[0], has_power: true, level: 100, target: 100 }
-  room.apply(room.control.report(gone, 100, room.now))
+  room.fixtures[0].has_power = true
+  room.fixtures[0].lamp.jump_to(100)
+  room.hear(0, 100)
   room.wait(50s)
-  if outage < 30s or room.lamps[0].is_near(100, room.chosen) {
+  if outage < 30s or room.fixtures[0].lamp.is_near(100, room.chosen) {
     expect not room.was_disturbed and room.control.status() == :confirmed
-    expect room.lamps.all(lamp => lamp.is_at(room.chosen))
+    expect room.are_all_at(room.chosen)
   } else {
-    expect room.lamps[0].level == 100 and room.control.status() == :failed
+    expect room.fixtures[0].lamp.level == 100 and room.control.status() == :failed
   }
 }

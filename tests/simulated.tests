@@ -29,12 +29,18 @@ pub fn Lamp.is_at(self, value: Int) -> Bool { @is_near(@level, value) }
 
 pub fn Lamp.is_fading(self) -> Bool { @level != @target }
 
-pub fn Lamp.rounded(self, value: Int) -> Int { (value + @bias) / @step * @step }
+fn Lamp.rounded(self, value: Int) -> Int { (value + @bias) / @step * @step }
 
 // Takes a command, and returns what the lamp reports at once, if anything.
 pub fn Lamp.obey(edit self, value: Int) -> Int? {
   @target = @rounded(value)
   if @announces_target { @target } else { none }
+}
+
+// Takes this value with no fade, as from its own knob.
+pub fn Lamp.jump_to(edit self, value: Int) {
+  @target = @rounded(value)
+  @level = @target
 }
 
 // Takes the next step of a fade if one is due, and returns what the lamp reports, if anything.
