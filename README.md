@@ -1,8 +1,12 @@
 # steady
 
-Keeps switches and sliders responsive while the devices behind them lag. You pass in gestures, device reports and the time. You get back the value to draw, the commands to send, and whether the request is pending, confirmed or failed. Reports need no command identifiers, and the package has no clock or network of its own.
+This package keeps a switch or a slider responsive while the devices behind it lag. Without it, a dimmer's slider jumps backward when the lamp reports an old brightness in the middle of a drag.
 
-Add it with `stet add DIR home/steady`, where DIR is this folder.
+You make one **control** for each switch or slider on the screen, and tell it about the user's gestures, the devices' reports and the time. Each call returns an **Update**, which says what to draw, which commands to send, and whether the devices obeyed. The package has no clock or network of its own, and reports don't have to say which command they answer.
+
+## A first program
+
+Make a project with `stet new dimmer tool empty`. In its folder, run `stet add DIR home/steady`, where DIR is this package's folder. Then put this in src/main.stet:
 
 ```stet
 import home/steady { Device, Update }
@@ -14,134 +18,122 @@ fn show(update: Update) {
 
 fn main() {
   var dimmer = steady.slider(0, 100, [Device { id: "lamp", tolerance: 1 }])
-  show(dimmer.report("lamp", 20, 0ms))  // draw 20, idle
-  show(dimmer.drag(40, 1000ms))  // send 40; draw 40, pending
+  show(dimmer.report("lamp", 20, 0ms))
+  show(dimmer.drag(40, 1000ms))
 
+  // It's too soon for another command, so the Update asks to be woken later.
   released = dimmer.release(80, 1100ms)
-  show(released)  // draw 80, pending. It's too soon to send again.
-  if released.wake_at is some(time) { show(dimmer.tick(time)) }  // send 80; draw 80, pending
+  show(released)
+  if released.wake_at is some(time) { show(dimmer.tick(time)) }
 
-  show(dimmer.report("lamp", 39, 1500ms))  // An echo: draw 80, pending
-  show(dimmer.report("lamp", 79, 1700ms))  // Rounded: draw 80, confirmed
-  show(dimmer.report("lamp", 10, 2000ms))  // Somebody else: draw 10, idle
+  show(dimmer.report("lamp", 39, 1500ms))  // The lamp has only got as far as the drag.
+  show(dimmer.report("lamp", 79, 1700ms))  // That's near enough to 80.
+  show(dimmer.report("lamp", 10, 2000ms))  // Somebody has turned the knob on the wall.
 }
 ```
 
-**Act on every Update:** draw its `value`, send its `commands`, and set your one timer to call `tick` at its `wake_at`. Times count from any fixed start, on a clock that doesn't jump. [demo/main.stet](demo/main.stet) has the whole loop, and `stet run demo/main.stet` builds and runs it.
+`stet run src/main.stet` prints:
 
-For JavaScript, build with `stet build steady.stet --lib js -o dist/js`. Names are then in camelCase and times in milliseconds, as in [test/host.mjs](test/host.mjs).
+```text
+draw 20, idle
+send 40 to lamp
+draw 40, pending
+draw 80, pending
+send 80 to lamp
+draw 80, pending
+draw 80, pending
+draw 80, confirmed
+draw 10, idle
+```
+
+**Act on every Update.** Draw its `value`, send its `commands`, and set your one timer to call `tick` at its `wake_at`, whatever the status. Times count from any fixed start. [demo/main.stet](demo/main.stet) has the whole loop, and `stet run demo/main.stet` runs it from this folder.
+
+For JavaScript, build with `stet build steady.stet --lib js -o dist/js`. Names are then in camelCase and times are in milliseconds, as in [test/host.mjs](test/host.mjs).
 
 ## Calls
 
-| Call | When |
+| Call | When to make it |
 |-|-|
-| `slider(low, high, devices, blend)` | Makes a control. Values are 32-bit whole numbers, so count a thermostat in tenths. |
-| `on_off(devices, blend)` | Makes a switch, which is 0 or 1. |
-| `press(now)`, `drag(value, now)` | The user holds the control, or moves it. |
-| `release(value, now)` | They let go. Use it alone for a click, a key or a preset. |
-| `toggle(now)` | They tap a switch. |
-| `let_go(now)` | The hold ends with no new value, as when the pointer is lost. What was dragged to stands. A hold never ends by itself. |
+| `slider(low, high, devices, blend)` | This makes a control. Values are 32-bit whole numbers, so count a thermostat in tenths. |
+| `on_off(devices, blend)` | This makes a switch, whose value is 0 or 1. |
+| `press(now)`, `drag(value, now)` | The user touches or moves the control. It's then **held** until one of the next three calls, and never lets go by itself. |
+| `release(value, now)` | The user lets go. Use it alone for a click, a key or a preset. |
+| `toggle(now)` | The user taps a switch. |
+| `let_go(now)` | The hold ends with no new value, as when the pointer is lost. The value that was dragged to stands. |
 | `report(device, value, now)` | A device says what its value is. |
-| `mark_offline(device, now)` | The hub says that a device is gone. |
-| `tick(now)` | The timer fires. |
-| `dismiss_failure(now)` | The user has seen the failure. This only clears those of devices that [count](#offline-devices). |
-| `members()` | Gives each device's last report, its own status and `is_offline`, to say which one failed or is gone. |
+| `mark_offline(device, now)` | Your hub says that a device is gone. It's **offline** until its next report. |
+| `tick(now)` | Your timer fires. |
+| `dismiss_failure(now)` | The user has seen that a device didn't obey. |
+| `members()` | You want to show which device didn't obey, or is offline. |
 
-A value outside the range, or an unknown device, is refused and changes nothing. But a report that's past an end by no more than its device's tolerance counts as a report of that end, in `members` too. So a lamp that rounds 255 to 260 has obeyed.
+A value outside the range, or an unknown device, is refused and changes nothing.
 
-| A Device's setting | Default | Meaning |
-|-|-|-|
-| `spacing` | 200 ms | The least time between two commands. Only the newest value waits for its turn. |
-| `timeout` | 3 s | How long an answer, or the next step of a fade, may take. Make it longer than the round trip plus the gap between two steps, or plus two gaps if you poll a device that's moving. If it can round past the range, add the time that it takes to fade back in. |
-| `tolerance` | 0 | How far it may round. For steps of 10, that's 5 if it takes the nearest, and 9 if it rounds up or down. |
-| `reports_out_of_order` | false | Whether a fade's steps can follow the report of its end, as when a lamp announces its target first. |
-| `catch_up` | 30 s | How soon after a choice it has to come back online, to be sent that value again. 0 means never. **That only stops catch-ups, and not every [late command](#late-commands).** |
-| `follows_drags` | true | Whether it's sent values during a drag, as suits a lamp that you watch as it dims. Use false for a blind, whose motor would start and stop with each one, or a thermostat, which takes each as a real setting. See [below](#devices-that-dont-follow-drags). |
+## How a control works
 
-With several devices, each request goes to all of them, each at its own pace. When they differ, `is_mixed` is true and the value is their `:average` (a slider's default), `:highest` (a switch's) or `:lowest`.
+A **choice** is a release, a toggle, or a drag to anywhere but where the control is already held. The control draws it at once, and it becomes each device's **request**. Each device is sent commands at its own pace, and only the newest value waits for its turn.
 
-A toggle goes by what's drawn, failed devices included. So until you mark it offline, a dead lamp that last said "on" can keep its group's switch on, and each tap then sends "off". `release` still sends either end.
+A report **agrees** with a value if it's within the device's `tolerance` of it, which allows for rounding. A report that only repeats a recent command, or the last report, is an **echo**, and one on the way to a command's value is a step of a **fade**. Neither moves the control. Any other report is **somebody else's change**, which does move it unless it's held.
 
-| Status | Meaning, among the devices that [count](#offline-devices) |
+Many devices only report changes, so a request for the value that a device already has needs no fresh report. But its last report goes **out of date** when the device goes offline, or is sent a value that the report doesn't agree with. The device then confirms nothing until it reports again.
+
+While any device is online, only the online ones **count** toward what the control shows. If every device is offline, they all count. When the devices that count differ, `is_mixed` is true, and the value is the `blend` of theirs: `:average` (a slider's default), `:highest` (a switch's) or `:lowest`.
+
+| Status | What it says of the devices that count |
 |-|-|
-| `failed` | Some device didn't reach the value in time, or stayed silent, so its last report is used. This lasts until a new request, a catch-up, a late confirmation or `dismiss_failure`, or until that device stops counting. |
+| `failed` | Some device didn't confirm the request in time, so its last report is shown. That lasts until it confirms late, is asked again or stops counting, or you call `dismiss_failure`. |
 | `pending` | None has failed, and some device has yet to answer, or to be sent its value. |
-| `confirmed` | Every device's last report is up to date and agrees with the request, and no device is silent or offline. |
-| `partial` | It would be `confirmed`, but some device is offline. One member's own status is never this. |
-| `idle` | There's no request to speak of, or a device has been changed by somebody or gone offline since. |
+| `confirmed` | Every device's last report is up to date and agrees with the request, and none is offline. |
+| `partial` | It would be `confirmed`, but some device is offline. |
+| `idle` | Nothing was asked, a failure was dismissed, or a device that had confirmed has since been changed or gone offline. |
 
-Many devices only report changes, so a request for the value that a device already has is sent, but needs no fresh report. There are two exceptions:
-- A device's last report goes **out of date** when it's sent a value that the report doesn't agree with, within its tolerance. A value that was never sent puts nothing out of date.
-- A device goes **silent** when it goes offline, or fails a request with no report since its command was sent.
+Hubs can be wrong, so an offline device is still sent every request. **Ask a device for its value when the hub says that it's back,** since only a report brings it online. If that report doesn't agree with a pending or failed request, the device is **caught up**, which means that it's sent the value once more. That happens at most once for each choice, only within the device's `catch_up` time, and not if somebody else changed the device while it was still online. Nothing else is ever retried.
 
-Either lasts until the device's next accepted report. Meanwhile each request to it is pending and then fails, even if its old report agrees. `dismiss_failure` clears the failure, but ends neither. That leaves three limits:
+## A device's settings
+
+| Setting | Default | Meaning |
+|-|-|-|
+| `spacing` | 200 ms | This is the least time between two commands. |
+| `timeout` | 3 s | This is how long an answer, or the next step of a fade, may take. Make it longer than the round trip plus the gap between two steps, or plus two gaps if you poll a device that's moving. If it can round past the range, add the time that it takes to fade back in. |
+| `tolerance` | 0 | This is how far it may round. For steps of 10, that's 5 if it takes the nearest, and 9 if it rounds up or down. A report that's no further than this past an end of the range is taken as that end. |
+| `reports_out_of_order` | false | Set this if a report can follow a newer one, as when a lamp announces its target and then fades to it. |
+| `catch_up` | 30 s | The device is only caught up if it's back sooner than this after the choice. 0 means never. |
+| `follows_drags` | true | Clear this for a blind or a thermostat, where each command has a cost. The dragged value is then **held back** from it until the hold ends, so the control can be `pending` with no `wake_at`. |
+
+## Limits
+
+- **A waiting value never expires,** even with a `catch_up` of 0. If your app sleeps while a value waits for its turn, a tick eight hours later sends it. So does `let_go` an hour into a blind's drag. Where a late command is unsafe, as for a door or a heater, it's up to your app not to send it.
+- **Give a device that's under two controls a `catch_up` of 0.** Otherwise one control may undo the other's newer choice.
+- **Set `reports_out_of_order` on any network that can reorder messages.** Otherwise a late echo passes for somebody else's change, and a failure may be lost.
+- **Make the range cover all that its devices can report.** A refused report leaves a confirmation standing, so a thermostat that's turned below the range stays `confirmed` at its old value.
+- **Take every time from one clock that doesn't jump.** One time from a clock that's far ahead stalls a control, with no error.
+- In JavaScript, a misspelled setting silently gets its default.
 - A dead device can confirm the value that it last reported, until it's sent another or you mark it offline.
-- A working device that's sent away and back, and reports neither change, fails.
-- A silent device that works, but has no change to report, fails.
+- A working device fails if its report is out of date and it has no change to report. That can happen when it's sent away and back, or has been marked offline.
+- A toggle goes by what's drawn. So until you mark it offline, a dead lamp that last said "on" can keep its group's switch on, and each tap then sends "off". `release` still sends either end.
 
-## Devices that don't follow drags
-With `follows_drags: false`, a drag sends the device nothing. It gets one command when the hold ends: the value of a `release` or a `toggle`, or at `let_go` the value that was last dragged to. That command waits for its spacing, and is confirmed, fails or is caught up like any other. The rest of its group follows the drag as usual.
-
-Until then the dragged value is **held back**, and replaces any value that was waiting. The device is `pending` and counts as that value, however long the drag, and its reports are still recorded. It adds nothing to `wake_at`, so **a held control can be `pending` with no wake time.** A press holds nothing back, and nor does a drag to the value that's already held.
-
-## Offline devices
-Devices start online. After `mark_offline`, one is offline and silent until its next accepted report, so **ask a device for its value when the hub says that it's back.** Each Update has an `offline_count`.
-
-Going offline makes a confirmed request `idle`, and leaves a pending or failed one as it is. Hubs can be wrong, so the device is still sent every request.
-
-While any device is online, only the online ones **count** for the value, `is_mixed`, a toggle and the status. If every device is offline, they all count. `wake_at` covers offline devices too, so a control that isn't `pending` may still need its timer.
-
-When a report brings a device back, it's **caught up** if all of these are so:
-- Its request is pending or failed, and no value is waiting to be sent to it.
-- The report doesn't agree with that request, within its tolerance.
-- Less than its `catch_up` time has passed since the user chose the value.
-- It hasn't been caught up for this choice already.
-- It hasn't reported somebody else's change since it was first sent this value. That counts even after a failure or during a hold, and changes are told from echoes and fades as usual. A report that brings the device back, repeats its last or agrees with the request is no such change.
-
-The newest value then goes to that device alone, once its spacing allows, unless a newer choice replaces it or the device reports such a change first. The device is pending from that report on, and the command gets a full timeout. Otherwise the report is judged like any other, and the device counts again, failure and all. So a lamp that obeyed, lost power and came back at full is left there. Nothing else is ever retried.
-
-While any device is online, `dismiss_failure` leaves an offline one its failure and its catch-up. If it comes back and isn't caught up, that failure shows, unless its report agrees. If every device is offline, dismissing clears all their failures, and so calls off those catch-ups.
-
-## Late commands
-The value that the user lets go at is always sent, so **a waiting value never expires,** even with a `catch_up` of 0. If your app sleeps while a value waits for its spacing, a tick eight hours later sends it. So does `let_go` an hour into a blind's drag. Where a late command is unsafe, as for a door or a heater, it's up to your app not to send it.
+[NOTES.md](NOTES.md) has the finer rules, such as what happens when a report could mean two things.
 
 ## What's proved
-These are proved of every call, in any state and for a group of any size. [rules.stet](rules.stet) has the exact terms. A **choice** is a release, a toggle, or a drag to anywhere but where the control is already held. So a drag to 40 and a release at 40 are two choices, and may be two commands. A value is **queued** while it waits to be sent.
-- **Holding.** No report, tick, `mark_offline` or `dismiss_failure` moves a held control, or ends the hold. `release`, `toggle` and `let_go` do end it.
-- **Choosing.** A drag or a release draws its value, and a toggle draws the other end of the range. Each choice is sent or queued for every device. Only a newer choice replaces a choice that's queued.
-- **Sending.** A call sends each queued value whose device has had its spacing, unless it's held back. It sends that once, and nothing else. Only a choice or a catch-up queues a value, and a device is pending while it has one.
-- **Holding back.** A value that a drag chooses is held back from each device that doesn't follow drags, until the next `release`, `toggle` or `let_go`. The device counts as that value meanwhile. Nothing else is ever held back.
-- **Deadlines.** Each command gets a deadline one timeout later. Only that device's reports can move it, each to one timeout after the report. A request doesn't fail before its deadline, or stay pending after it.
-- **Failing.** If the deadline comes with the device elsewhere, silent or out of date, the device is marked as failed, and so is the control if the device counts. The device stays failed until a new request, a catch-up, a report that agrees, or `dismiss_failure`, which clears just the failed devices that count. An idle device stays idle until a new request.
-- **Confirming.** A device is only confirmed while its last report is within its tolerance of the request, and only failed while it isn't or the device is silent. That report may be from before the request.
-- **Out of date.** A report goes out of date just when its device is sent a value that it doesn't agree with. Only that device's next accepted report ends that, and until then the device is never confirmed.
-- **Silence.** A device goes silent just when it goes offline, or a deadline comes with the device elsewhere or out of date, and no report since its command. Only its own accepted report ends that. A silent device is never confirmed.
-- **Offline.** A device is offline just from `mark_offline` until its next accepted report, and `offline_count` and `members` say so. Going offline lets time pass, and then makes a confirmed device idle and leaves any other status alone.
-- **Catching up.** A device is caught up just when the five conditions above hold. It then counts as the requested value, and its command is spaced and timed like any other. While it's queued, only a newer choice or somebody else's change calls it off. Which reports are such changes is only tested.
-- **Drawing.** Unless the control is held, an Update's `value` is the blend of the values of the devices that count. A failed or idle device counts as its last report, and a confirmed one is within its tolerance of that. The `status` sums up theirs as in the table above. Held or not, `is_mixed` is true just when two of them have different values.
-- **Range.** No Update draws a value outside the range. A report within its device's tolerance of the range is accepted, and recorded as the nearest value inside it.
-- **Waking.** `wake_at` is the first time at which a pending device is due to be sent its queued value or, if it has none, to reach its deadline. A device whose value is held back is left out, and if that leaves none, there's no `wake_at`. It's always in the future, for the 36,000 years that a Duration can count.
-- **Input.** Valid settings and calls are accepted. Others are refused, and change nothing. A time that goes backward counts as the latest one for spacing and deadlines. No call panics.
 
-**Deadlines**, **Failing** and **Silence** share a gap. While a newer value is queued for a device, as it is throughout a blind's drag, the device stays pending even past its last command's deadline. That deadline should stay where it is, and still make a device that hasn't answered silent, but that's only tested.
+These hold for any calls, and for a group of any size. [rules.stet](rules.stet) has the exact terms for one call, and [sessions.stet](sessions.stet) for whole sessions.
 
-These rules are also proved, mostly of whole sessions, in [sessions.stet](sessions.stet).
-- Whatever calls are made, a device is only sent the user's newest value, and never sooner than its spacing allows.
-- A device is sent each choice at most once, or twice if it came back online within its catch-up time. With a catch-up time of 0, or if it never goes offline, it's never twice.
-- Once a device has been sent the newest value, and the control has put a report down to somebody else's change, the device is sent nothing until the next choice. The reports that are no such change are [above](#offline-devices).
-- A device that doesn't follow drags is only sent the last value that the user let go at, and nothing from a drag's first move to its end. Letting go includes `let_go`, so a lost pointer sends the value that the drag had reached.
-- A device is only pending with no `wake_at` if it doesn't follow drags and the control is still held.
-- The control is never `confirmed` while a device is offline, or `partial` while none is. While a device is online, the control only fails if an online one has, and if it isn't held, the offline ones' last reports and requests make no difference to its value or status.
-- While a device is online, an offline one that has failed stays failed, with its catch-up untouched, until a new choice or its own report.
-- Once a device has gone offline, failed with no report since its command, or been sent a value that its last report doesn't agree with, neither it nor the control is confirmed until it reports.
-- If the next call after a release is a report within its device's tolerance of that value, even past an end of the range, it's accepted and agrees with the request. The device is then pending or confirmed.
-- After a release, a caller who only ticks at each `wake_at` sends the value to every device, and nothing is pending after at most two ticks for each device. If no report comes, and a device is elsewhere or was already silent, that device has then failed, and so has the control if the device counts.
+- **Holding.** Only a gesture moves a held control or ends the hold. A drag or a release draws its value, and a toggle draws the other end of the range.
+- **Sending.** Each choice is sent to every device by the first call that its spacing allows, unless it's held back or a newer choice replaces it. A device is only sent the newest value, and never too soon.
+- **Holding back.** A device that doesn't follow drags is sent nothing from a drag's first move to its end, and is only ever sent the last value that the user let go at.
+- **Confirming.** A device is only confirmed while its last report agrees with the request and is up to date, and is only failed while that isn't so. Once it has gone offline, been sent a value that its report doesn't agree with, or failed without answering, it confirms nothing until it reports.
+- **Failing.** A command's deadline is one timeout after it's sent, and only the device's own reports can move it. Unless a newer value is waiting, a request doesn't fail before its deadline, or stay pending after it. If the last report doesn't confirm it then, the device fails, and so does the control if the device counts. Dismissing clears just the failures of devices that count.
+- **Catching up.** A device is caught up just when the conditions above hold, and no value is waiting for it already. It's sent each choice at most twice, and at most once if its `catch_up` is 0. Once it has been sent a choice, and the control sees somebody else take it elsewhere while it's online, it's sent nothing until the next choice.
+- **Drawing.** The value is never outside the range. Unless the control is held, it's the blend of the devices that count. A failed or idle device is shown at its last report, and a confirmed one within its tolerance of that. The status sums up theirs as in the table above, and `is_mixed`, `offline_count` and `members` are right.
+- **Waking.** `wake_at` is the first time at which a pending device is due to be sent its value or, if it has been, to reach its deadline. A value that's held back is left out. The time is always in the future, for the 36,000 years that a Duration can count. After a release, ticking at each `wake_at` sends the value to every device, and leaves nothing pending after at most two ticks for each.
+- **Input.** Valid settings and calls are accepted, including a report that's past the range by no more than its tolerance. Others are refused, and change nothing. No call panics.
 
 The proofs stop at the Update, so sending its commands and setting the timer are up to you. No rule relies on a check at run time.
 
 ## What's only tested
-- Telling echoes and fades from outside changes. So it's only tested that an echo or a fade leaves a control still when it isn't held and hides no lost request, that an outside change or a confirmation shows before the deadline, and that a later outside change makes a confirmed request idle and not failed.
-- Which reports earn a fade more time. So it's only tested that a slow fade doesn't fail, and that a device which keeps reporting can't keep a request pending forever.
-- `on_off`, the settings' defaults, which error a refusal gives, and calls from JavaScript.
 
-The tests use examples, generated steps, and simulated lamps that lag, fade, round, lose commands, lose power and get set by somebody else before, during and after a request. No real device has been tried. [NOTES.md](NOTES.md) says what happens when a report could mean two things.
+- Telling echoes and fades from somebody else's changes is only tested. That includes whether they leave a control still when it isn't held, whether they can hide a lost request, and which reports call off a catch-up. It also includes that a change or a confirmation shows before the deadline, and that a later change makes a confirmed request `idle` and not `failed`.
+- Which reports earn a fade more time is only tested. So it isn't proved that a slow fade doesn't fail, or that a device which keeps reporting can't keep a request pending forever.
+- While a newer value is waiting, as it is throughout a blind's drag, a device stays pending past its last command's deadline. What becomes of that deadline meanwhile is only tested.
+- `on_off`, the settings' defaults, which error a refusal gives, and calls from JavaScript are only tested.
+
+The tests use examples, generated steps, and simulated lamps that lag, fade, round, lose commands, lose power and get set by somebody else. No real device has been tried. To check a change, run `stet prove --thorough` and `stet test --thorough --scripts`.

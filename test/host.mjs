@@ -28,6 +28,12 @@ assert.deepEqual(room.members().map((member) => member.isOffline), [true, true, 
 assert.deepEqual(room.report("lamp", 100, 9000).commands, [{ device: "lamp", value: 20 }]);
 assert.deepEqual(room.report("heater", 100, 9000).commands, []);
 
+// A misspelled setting silently gets its default, as README.md warns.
+const heater = onOff([{ id: "heater", catchup: 0 }]);
+heater.markOffline("heater", 0);
+heater.release(1, 1000);
+assert.deepEqual(heater.report("heater", 0, 20_000).commands, [{ device: "heater", value: 1 }]);
+
 // A blind is sent nothing during a two-second drag, and one command at its end.
 const blind = slider(0, 100, [{ id: "blind", followsDrags: false }]);
 for (let value = 0; value <= 100; value++) {
