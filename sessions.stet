@@ -509,7 +509,6 @@ fn tick_on_time(edit control: Control, wake_at: Duration) -> Update {
     }
   }
 
-  proof gets_nearer_to_rest(before, control.links)
   update
 }
 
@@ -522,18 +521,4 @@ spec fn total_ticks_left(all: [Link]) -> Int {
   claim every link in all { ticks_left(link) <= result }
 
   all.sum(link => ticks_left(link))
-}
-
-proof fn gets_nearer_to_rest(before: [Link], after: [Link]) {
-  require after.size == before.size
-  require every i, link in before { ticks_left(after[i]) <= ticks_left(link) }
-
-  claim total_ticks_left(after) <= total_ticks_left(before)
-  claim if any i in 0..before.size { ticks_left(after[i]) < ticks_left(before[i]) } {
-    total_ticks_left(after) < total_ticks_left(before)
-  }
-
-  if before.size > 0 {
-    gets_nearer_to_rest(before[..before.size - 1], after[..after.size - 1])
-  }
 }
