@@ -1,8 +1,8 @@
 // Clicks for a long time on a lamp that rounds and fades differently every time, and that nobody
 // else touches. Its levels are so few that a step is often near several commands at once.
 //
-// Only these sessions are long enough for old commands to pile up and expire while the lamp is
-// still fading. So they find a command that's crossed off or forgotten too soon.
+// Only this lamp changes its speed and its rounding as it goes, and it gets thirty clicks. So this
+// finds a command that's crossed off or forgotten too soon, when that takes a long chain of fades.
 
 import random { Rng }
 import steady { Device }

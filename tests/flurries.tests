@@ -3,7 +3,7 @@
 //
 // Its runs are so short that it can try very many. So it finds the rare coincidences among a few
 // commands, and shows that the shortest timeouts which README.md allows are enough. Only here does
-// a lamp round up or down, round past the range, or start without having reported.
+// a lamp round past the range, or start without having reported.
 
 import random { Rng }
 import steady { Control, Device, Update, Value }

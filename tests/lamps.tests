@@ -1,8 +1,7 @@
 // Drags controls over simulated lamps that lag, fade and round, and judges what the user sees.
 //
-// These runs are the most like real use, and the slowest. Only they have drags, spacing, groups,
-// blinds, uneven lag, power cuts and somebody else's changes, so they find where those go wrong
-// together.
+// These runs are the most like real use. Only they have drags, spacing, groups, blinds, uneven lag,
+// power cuts and somebody else's changes, so they find where those go wrong together.
 
 import random { Rng }
 import steady { Control, Device, Update }
